@@ -1,0 +1,53 @@
+// Receives datagrams, and says which session each one belongs to.
+import addr { Endpoint }
+import error
+import net
+import sockets { Datagrams }
+
+// An IPFIX message gives its own length in 16 bits.
+const max_datagram_size = 65_535
+
+// The two ends of a datagram: RFC 7011's Transport Session.
+pub data Session {
+  exporter: Endpoint,
+  collector: Endpoint,
+  zone: u32 = 0,  // the interface of a link-local exporter, whose address may repeat on another
+}
+
+pub type Receiver { socket: net.Socket, pub readonly local: Endpoint }
+
+pub data Datagram { session: Session, bytes: List<u8> }
+
+pub fn listen(address: net.Address) -> Receiver {
+  socket = net.listen_udp(address.host, address.port)
+
+  // A socket that listens on every address only learns which one was used if it asks.
+  if Datagrams.set_option(socket, :packet_info, :on) is :failed(_) {
+    fail error.other("the socket can't report which address a datagram was sent to")
+  }
+
+  local = Datagrams.local_address(socket)?.endpoint() else panic("a UDP socket has an address")
+  Receiver { socket, local }
+}
+
+fn endpoint_of(peer: net.Peer) -> Endpoint {
+  peer.endpoint() else panic("both ends of a UDP datagram have addresses")
+}
+
+// Waits for a datagram. Returns none if the wait timed out or was canceled.
+pub fn Receiver.next(self) -> Datagram? {
+  var bytes = List<u8>()
+  match Datagrams.receive(@socket, edit bytes, max_datagram_size) {
+    :ok(received) => {
+      session = Session {
+        exporter: endpoint_of(received.sender),
+        collector: Endpoint { address: endpoint_of(received.sent_to).address, port: @local.port },
+        zone: received.sender.zone,
+      }
+
+      Datagram { session, bytes }
+    }
+    :timed_out | :canceled => none
+    :failed(_) | :malformed => fail error.other("the socket failed")
+  }
+}
