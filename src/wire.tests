@@ -12,3 +12,45 @@ pub fn message_of(sets: [List<u8>], domain: u32 = 1, sequence: u32 = 0) -> List<
   for set in sets { bytes.extend(set) }
   bytes
 }
+
+pub fn set_of(id: u16, body: [u8]) -> List<u8> {
+  var bytes = List<u8>()
+  bytes.put_be16(id)
+  bytes.put_be16(u16(4 + body.size))
+  bytes.extend(body)
+  bytes
+}
+
+pub const vendor: u32 = 32_473  // the enterprise number that RFC 5612 keeps for examples
+pub const variable: u16 = 65_535
+
+pub fn vendor_field(id: u16, length: u16) -> List<u8> {
+  var bytes = iana_field(0x8000 + id, length)
+  bytes.put_be32(vendor)
+  bytes
+}
+
+pub fn iana_field(id: u16, length: u16) -> List<u8> {
+  var bytes = List<u8>()
+  bytes.put_be16(id)
+  bytes.put_be16(length)
+  bytes
+}
+
+pub fn template_record(id: u16, fields: [List<u8>]) -> List<u8> {
+  var bytes = List<u8>()
+  bytes.put_be16(id)
+  bytes.put_be16(u16(fields.size))
+  for field in fields { bytes.extend(field) }
+  bytes
+}
+
+// A template set that holds one template. With no fields, it's a withdrawal.
+pub fn template_set(id: u16, fields: [List<u8>]) -> List<u8> {
+  set_of(2, template_record(id, fields))
+}
+
+// An options template set that holds one template, with one scope field of 4 bytes.
+pub fn options_template_set(id: u16) -> List<u8> {
+  set_of(3, concat([id.be_bytes(), [0, 1, 0, 1], iana_field(149, 4)]))
+}
