@@ -1,4 +1,6 @@
 // Builds IPFIX messages for the tests, from RFC 7011 and without the collector's code.
+import addr
+import ./udp { Session }
 
 pub const export_time: u32 = 1_799_193_600  // 2027-01-06T00:00:00Z
 
@@ -53,4 +55,12 @@ pub fn template_set(id: u16, fields: [List<u8>]) -> List<u8> {
 // An options template set that holds one template, with one scope field of 4 bytes.
 pub fn options_template_set(id: u16) -> List<u8> {
   set_of(3, concat([id.be_bytes(), [0, 1, 0, 1], iana_field(149, 4)]))
+}
+
+pub fn session_of(exporter: Str, collector: Str = "10.0.0.1:4739") -> Session {
+  Session { exporter: endpoint(exporter), collector: endpoint(collector) }
+}
+
+fn endpoint(text: Str) -> addr.Endpoint {
+  addr.parse_endpoint(text) else panic("a test's address has a port")
 }
