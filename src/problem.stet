@@ -8,4 +8,6 @@ pub table Problem   | description: Literal {
   unusable_template | "skipped an options template, or one whose records would be empty"
   withdrawal        | "ignored a template withdrawal, which isn't allowed over UDP"
   reserved_set      | "skipped a set with a reserved id"
+  unknown_field     | "wrote a value raw, as its field isn't in the fields file"
+  bad_value         | "wrote a value raw, as it isn't valid for its field's type"
 }
