@@ -1,27 +1,114 @@
 // These tests run the real main on a simulated network and clock.
-import server/scenarios { checkpoint, send_sigterm, udp_connect_to, write_bytes }
-import ./wire { message_of }
+import json
+import server/scenarios {
+  Checkpoint, checkpoint, move_clock, run_command, send_sigterm, udp_connect_to, wait, write_bytes,
+}
+import ./wire { message_of, set_of, template_set, vendor_field }
 
 with scenarios
 
-fn with_collector(scenario: fn()) {
-  scenarios.run(main, settings: ["--listen", "127.0.0.1:8090"], scenario)
+const fields_file = """
+  enterprise,id,name,type,scale
+  32473,1,strain,signed16,0.5
+  32473,2,heat,signed16,0.1
+  """
+
+fn with_collector(options: [Str] = [], scenario: fn()) {
+  usual: List<Str> = ["--listen", "127.0.0.1:8090", "--fields", "fields.csv"]
+  scenarios.run(main, settings: usual + options, files: [("fields.csv", fields_file)], scenario)
 }
 
 // Each name is a logger with a port of its own. The collector never replies.
-fn send(logger: Str, datagram: [u8]) {
+fn send_bytes(logger: Str, datagram: [u8]) {
   udp_connect_to(logger, 8090)
   expect write_bytes(logger, datagram, 10ms).bytes().is_empty()
 }
 
-test "a message is told from other datagrams" {
+fn values_since(since: Checkpoint) -> List<Text> {
+  since.output().lines().map(line => json.parse(line).at("values").json())
+}
+
+// Sends a message, and returns the values of the readings that it gave.
+fn send(logger: Str, sets: [List<u8>], domain: u32 = 1) -> List<Text> {
+  since = checkpoint()
+  send_bytes(logger, message_of(sets, domain))
+  values_since(since)
+}
+
+const strain_template: List<u8> = template_set(256, [vendor_field(1, 2)])
+const heat_template: List<u8> = template_set(256, [vendor_field(2, 2)])
+const seven: List<u8> = set_of(256, [0, 7])
+
+test "loggers and domains that use the same template id don't mix" {
+  with_collector(() => {
+    expect send("north", [strain_template, seven]) == [`{"strain":3.5}`]
+    expect send("south", [seven]).is_empty()
+    expect send("north", [seven], domain: 2).is_empty()
+    expect send("south", [heat_template, seven]) == [`{"heat":0.7}`]
+    expect send("north", [seven]) == [`{"strain":3.5}`]
+  })
+}
+
+test "loggers that send at the same time each get their own readings, in order" {
   with_collector(() => {
     since = checkpoint()
-    send("logger", "hello")
-    send("logger", message_of([], domain: 7))
-    expect since.was_logged("its version isn't 10")
-    expect since.was_logged("to 127.0.0.1:8090, domain 7")
+    simulate(
+      only: [],
+      () => tasks.all(
+        () => for sets in [[strain_template], [seven], [set_of(256, [0, 9])]] {
+          send_bytes("north", message_of(sets))
+        },
+        () => for sets in [[heat_template], [seven], [set_of(256, [0, 9])]] {
+          send_bytes("south", message_of(sets))
+        },
+      ),
+    )
+    values = values_since(since)
+    expect values.filter(line => line.contains("strain")) == [`{"strain":3.5}`, `{"strain":4.5}`]
+    expect values.filter(line => line.contains("heat")) == [`{"heat":0.7}`, `{"heat":0.9}`]
   })
+}
+
+test "a template lasts for 30 minutes, whatever happens to the date" {
+  with_collector(() => {
+    _ = send("north", [strain_template])
+    move_clock(5h)
+    wait(30m - 1s, jumps: 3)
+    expect send("north", [seven]).size == 1
+    move_clock(-9h)
+    wait(1s)
+    expect send("north", [seven]).is_empty()
+  })
+}
+
+test "the lifetime can be set, and a refresh starts it again" {
+  with_collector(["--template-lifetime", "10s"], () => {
+    _ = send("north", [strain_template])
+    wait(9s)
+    _ = send("north", [strain_template])
+    wait(9s)
+    expect send("north", [seven]).size == 1
+    wait(1s)
+    expect send("north", [seven]).is_empty()
+  })
+}
+
+test "a bad option or fields file stops the collector from starting" {
+  (options, complaint) = each(
+    ("--fields missing.csv", "no such file"),
+    ("--fields bad.csv", "line 4: the type isn't"),
+    ("--fields fields.csv --template-lifetime 0s", "more than 0s"),
+  )
+  bad_file = "{fields_file}\n32473,3,tilt,int,"
+  scenarios.run(
+    main,
+    autostart: false,
+    files: [("fields.csv", fields_file), ("bad.csv", bad_file)],
+    () => {
+      ended = run_command("--listen 127.0.0.1:8090 {options}")
+      expect ended.exit_code == 2 and ended.stderr.contains(complaint)
+    },
+  )
 }
 
 test "a shutdown is prompt and clean" {
