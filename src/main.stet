@@ -3,13 +3,20 @@ import cli
 import io
 import net
 import serving
+import system
 import tasks
 import server/config
+import ./counts { Counts }
 import ./decoder
 import ./dictionary { Dictionary }
+import ./message { Malformed }
+import ./problem { Problem }
 import ./readings
+import ./records { Overrun }
 import ./store { Store }
 import ./udp
+
+const report_interval = 1m
 
 type Lifetime = Duration where it > 0s, "has to be more than 0s"
 
@@ -22,25 +29,57 @@ data Options is cli.Cli {
 }
 
 // One task owns all of this, and handles datagrams in the order that they arrive.
-type Collector { fields: Dictionary, templates: Store }
+type Collector { fields: Dictionary, templates: Store, counts: Counts = Counts.new() }
 
 fn Collector.serve(edit self, receiver: udp.Receiver) {
   while not tasks.is_canceled() {
-    if receiver.next() is some(datagram) { @handle(datagram) }
+    @collect_until(receiver, Clock.monotonic() + report_interval) catch e {
+      @report(receiver)
+      fail e
+    }
+
+    @report(receiver)
+    @templates.remove_expired(Clock.monotonic())
   }
 }
 
-fn Collector.handle(edit self, datagram: udp.Datagram) {
-  session = datagram.session
-  decoded = decoder.decode(edit @templates, session, datagram.bytes, Clock.monotonic()) catch _ {
+fn Collector.collect_until(edit self, receiver: udp.Receiver, deadline: MonotonicTime) {
+  // Yielding lets a shutdown be noticed even if there's always another datagram waiting.
+  while tasks.yield_now() and Clock.monotonic() < deadline {
+    datagram = tasks.limit_waits(deadline - Clock.monotonic(), () => receiver.next()) else continue
+    @handle(datagram.session, datagram.bytes)
+  }
+}
+
+fn Collector.handle(edit self, session: udp.Session, datagram: [u8]) {
+  @counts.add_datagram()
+  decoded = decoder.decode(edit @templates, session, datagram, Clock.monotonic()) catch e {
+    match e {
+      Malformed(why) => @note(session, :malformed, ": {why.reason}")
+      Overrun(_) => @note(session, :overrun)
+    }
+
     return
   }
 
   written = readings.of(decoded, session, Clock.now(), @fields)
+  for problem in decoded.problems + written.problems { @note(session, problem) }
+  if written.count == 0 { return }
 
   // A server's Console drops lines if its reader is slow, where this waits. As a cleanup, it also
   // finishes the message in hand during a shutdown.
-  if written.count > 0 { as_cleanup(() => io.write_stdout(written.lines)) }
+  as_cleanup(() => io.write_stdout(written.lines))
+  @counts.add_readings(written.count)
+}
+
+fn Collector.note(edit self, session: udp.Session, problem: Problem, detail: LogLine = "") {
+  if @counts.add_problem(problem) {
+    Log.line("from {session.exporter}: {problem.description}{detail}")
+  }
+}
+
+fn Collector.report(edit self, receiver: udp.Receiver) {
+  Log.line(system.unquoted_line("counts {@counts.report(receiver.lost_count())}"))
 }
 
 fn load_fields(path: Path) -> Dictionary {

@@ -3,7 +3,7 @@ import json
 import server/scenarios {
   Checkpoint, checkpoint, move_clock, run_command, send_sigterm, udp_connect_to, wait, write_bytes,
 }
-import ./wire { message_of, set_of, template_set, vendor_field }
+import ./wire { message_of, set_of, template_set, variable, vendor_field }
 
 with scenarios
 
@@ -90,6 +90,42 @@ test "the lifetime can be set, and a refresh starts it again" {
     expect send("north", [seven]).size == 1
     wait(1s)
     expect send("north", [seven]).is_empty()
+  })
+}
+
+fn latest_count(since: Checkpoint, name: Str) -> Int {
+  line = since.log_lines().last_where(logged => logged.starts_with("counts "))
+    else panic("no counts were logged")
+  json.parse(line.trim_prefix("counts ")).at(name).int()
+}
+
+test "what's dropped is counted each minute and at the end, and never becomes a reading" {
+  with_collector(() => {
+    since = checkpoint()
+    text_template = template_set(257, [vendor_field(9, variable)])
+    expect send("north", [seven, seven]).is_empty()
+    expect send("north", [strain_template, text_template, seven]).size == 1
+    expect send("north", [seven, set_of(257, [9, 1])]).is_empty()
+    expect send("north", [set_of(257, [1, 1])]).size == 1
+    send_bytes("stranger", "hello")
+    wait(1m)
+    for (name, count) in [
+      ("datagrams", 5),
+      ("readings", 2),
+      ("no_template", 2),
+      ("overrun", 1),
+      ("malformed", 1),
+      ("unknown_field", 1),
+    ] {
+      expect latest_count(since, name) == count
+    }
+
+    expect since.log_lines().count(line => line.contains("has no live template")) == 1
+    expect since.was_logged("discarded a malformed message: its version isn't 10")
+
+    _ = send("south", [seven])
+    send_sigterm()
+    expect latest_count(since, "no_template") == 3
   })
 }
 

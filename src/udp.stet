@@ -51,3 +51,9 @@ pub fn Receiver.next(self) -> Datagram? {
     :failed(_) | :malformed => fail error.other("the socket failed")
   }
 }
+
+// Returns how many datagrams the system has dropped because they weren't read in time. Only Linux
+// says.
+pub fn Receiver.lost_count(self) -> Int? {
+  if Datagrams.get_option(@socket, :dropped) is :ok(:number(count)) { count } else { none }
+}

@@ -1,0 +1,35 @@
+// Counts what has arrived since the collector started, and what went wrong with it.
+import json
+import ./problem { Problem }
+
+pub type Counts {
+  datagrams: Int = 0,
+  readings: Int = 0,
+  problems: Map<Problem, Int> = Map(),
+  seen_since_report: Set<Problem> = Set(),
+}
+
+pub fn Counts.new() -> Counts { Counts {} }
+
+pub fn Counts.add_datagram(edit self) { @datagrams += 1 }
+
+pub fn Counts.add_readings(edit self, count: Size) { @readings += count }
+
+// Returns true for the first problem of its kind since the last report. Only that one is logged, so
+// a faulty logger can't flood the log.
+pub fn Counts.add_problem(edit self, problem: Problem) -> Bool {
+  @problems.increment(problem)
+  @seen_since_report.add(problem)
+}
+
+// Returns the totals as JSON. `lost` is how many datagrams the system dropped, if it says.
+pub fn Counts.report(edit self, lost: Int?) -> Text {
+  @seen_since_report.clear()
+  var totals =
+    json.object().put("datagrams", @datagrams).put("lost", lost).put("readings", @readings)
+  for problem in Problem.all {
+    totals = totals.put(problem.name, @problems.get(problem) else 0)
+  }
+
+  totals.finish()
+}
