@@ -67,7 +67,9 @@ fn take_templates(
   var problems = List<Problem>()
   for item in items {
     match item {
-      :template(id, some(template)) => store.put(TemplateKey { scope, id }, template, now)
+      :template(id, some(template)) => {
+        if not store.put(TemplateKey { scope, id }, template, now) { problems.push(:over_quota) }
+      }
       :template(id, none) => {
         store.remove(TemplateKey { scope, id })
         problems.push(:unusable_template)

@@ -1,3 +1,4 @@
+import ./store { Quota }
 import ./wire {
   message_of, options_template_set, session_of, set_of, template_set, variable, vendor_field,
 }
@@ -104,4 +105,10 @@ test "an overrun discards the whole message, with its templates" {
   _ = bench.send([template_for(1), template_set(257, [vendor_field(5, variable)])])
   expect bench.send([seven, template_for(2), set_of(257, [2, 1]), seven]) fails Overrun {}
   expect bench.send([seven]) == ["1=[7]"]
+}
+
+test "a template with no room is counted, and only decodes its own message" {
+  var bench = Bench { store: Store.new(10m, Quota { total: 0 }), now: Clock.monotonic() }
+  expect bench.send([template_for(1), seven]) == ["1=[7]", "over_quota"]
+  expect bench.send([seven]) == ["no_template"]
 }

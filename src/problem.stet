@@ -6,6 +6,7 @@ pub table Problem   | description: Literal {
   no_template       | "dropped a data set that has no live template"
   nonzero_padding   | "dropped the end of a data set, which is too short for a record and isn't zeros"
   unusable_template | "skipped an options template, or one whose records would be empty"
+  over_quota        | "didn't keep a template, as there's no room for it"
   withdrawal        | "ignored a template withdrawal, which isn't allowed over UDP"
   reserved_set      | "skipped a set with a reserved id"
   unknown_field     | "wrote a value raw, as its field isn't in the fields file"

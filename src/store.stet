@@ -1,7 +1,11 @@
 // Keeps each session's and domain's templates until they're replaced or they expire.
+import addr { Addr }
 import ./message { TemplateId }
 import ./template { Template }
 import ./udp { Session }
+
+const bytes_per_template = 512
+const bytes_per_field = 32
 
 // Where a template applies.
 pub data Scope { session: Session, domain: u32 }
@@ -9,9 +13,23 @@ pub data Scope { session: Session, domain: u32 }
 pub data TemplateKey { scope: Scope, id: TemplateId }
 pub data Entry { template: Frozen<Template>, announced_at: MonotonicTime }
 
-pub type Store { pub readonly lifetime: Duration, pub readonly entries: Map<TemplateKey, Entry> }
+// Roughly how many bytes of memory templates may take. Anyone who can reach the port can announce
+// them, so one sending address only gets a share.
+pub data Quota { total: Size = 256 << 20, per_address: Size = 16 << 20 }
 
-pub fn Store.new(lifetime: Duration) -> Store { Store { lifetime, entries: Map() } }
+pub type Store {
+  pub readonly lifetime: Duration,
+  pub readonly quota: Quota,
+  pub readonly entries: Map<TemplateKey, Entry> = Map(),
+  used: Int = 0,
+  used_by: Map<Addr, Int> = Map(),
+}
+
+pub fn Store.new(lifetime: Duration, quota: Quota = Quota {}) -> Store { Store { lifetime, quota } }
+
+fn TemplateKey.sender(self) -> Addr { @scope.session.exporter.address }
+
+fn Entry.cost(self) -> Int { bytes_per_template + bytes_per_field * @template.fields.size }
 
 fn Entry.is_live(self, lifetime: Duration, now: MonotonicTime) -> Bool {
   now - @announced_at < lifetime
@@ -23,15 +41,36 @@ pub fn Store.live_template(self, key: TemplateKey, now: MonotonicTime) -> Frozen
   if entry.is_live(@lifetime, now) { entry.template } else { none }
 }
 
-// Adds, refreshes or replaces a template.
-pub fn Store.put(edit self, key: TemplateKey, take template: Frozen<Template>, now: MonotonicTime) {
-  @entries.put(key, Entry { template, announced_at: now })
+// Adds, refreshes or replaces a template, and returns false if there's no room for it. The one that
+// it was to replace goes either way, since the logger has stopped using it.
+pub fn Store.put(
+  edit self,
+  key: TemplateKey,
+  take template: Frozen<Template>,
+  now: MonotonicTime,
+) -> Bool {
+  @remove(key)
+  entry = Entry { template, announced_at: now }
+  total = @used + entry.cost()
+  share = (@used_by.get(key.sender()) else 0) + entry.cost()
+  if total > @quota.total or share > @quota.per_address { return false }
+
+  @used = total
+  @used_by[key.sender()] = share
+  @entries[key] = entry
+  true
 }
 
-pub fn Store.remove(edit self, key: TemplateKey) { @entries.swap_remove(key) }
+pub fn Store.remove(edit self, key: TemplateKey) {
+  entry = @entries.swap_remove(key) else return
+  @used -= entry.cost()
+  share = @used_by[key.sender()] - entry.cost()
+  if share == 0 { @used_by.swap_remove(key.sender()) } else { @used_by[key.sender()] = share }
+}
 
-// Frees the memory of templates that have expired.
+// Frees the room that expired templates take.
 pub fn Store.remove_expired(edit self, now: MonotonicTime) {
-  lifetime = @lifetime
-  @entries.retain((_, entry) => entry.is_live(lifetime, now))
+  for key in @entries.keys() {
+    if @live_template(key, now) is none { @remove(key) }
+  }
 }
