@@ -1,0 +1,155 @@
+#!/usr/bin/env python3
+"""Runs the built collector, for what a simulation can't show: real addresses, the largest
+datagrams, a slow or absent reader, and a shutdown under load."""
+import json
+import os
+import signal
+import socket
+import struct
+import subprocess
+import sys
+import tempfile
+import time
+
+PORT = int(os.environ["PORT"])
+FIELDS = """enterprise,id,name,type,scale
+32473,1,gauge,string,
+32473,2,microstrain,signed32,0.01
+"""
+MAX_SET_BODY = 65507 - 16 - 4  # the largest IPv4 datagram, less the message and set headers
+
+
+def set_of(set_id, body):
+    return struct.pack(">HH", set_id, 4 + len(body)) + body
+
+
+def template(template_id, fields):
+    specifiers = b"".join(struct.pack(">HHI", 0x8000 + id, size, 32473) for id, size in fields)
+    return struct.pack(">HH", template_id, len(fields)) + specifiers
+
+
+class Collector:
+    def __init__(self, host="127.0.0.1"):
+        self.process = subprocess.Popen(
+            [os.environ["PROGRAM"], "--listen", f"{host}:{PORT}", "--fields", fields_file.name],
+            stdout=subprocess.PIPE, stderr=subprocess.PIPE, text=True)
+        self.logger = socket.socket(socket.AF_INET, socket.SOCK_DGRAM)
+
+    def __enter__(self):
+        assert self.process.stderr.readline().startswith("listening on")
+        return self
+
+    def __exit__(self, *_):
+        self.process.kill()
+        self.process.wait()
+
+    def send(self, *sets, to="127.0.0.1", domain=1):
+        body = b"".join(sets)
+        header = struct.pack(">HHIII", 10, 16 + len(body), int(time.time()), 0, domain)
+        self.logger.sendto(header + body, (to, PORT))
+
+    def read(self):
+        return json.loads(self.process.stdout.readline())
+
+    def finish(self, exit_code):
+        """Waits for the end, and returns the unread lines and the last counts."""
+        lines = self.process.stdout.readlines() if not self.process.stdout.closed else []
+        log = self.process.stderr.readlines()
+        assert self.process.wait() == exit_code, log
+        reports = [line for line in log if line.startswith("counts ")]
+        return lines, json.loads(reports[-1].removeprefix("counts "))
+
+    def stop(self):
+        self.process.terminate()
+        return self.finish(0)
+
+
+STRAIN_TEMPLATE = set_of(2, template(256, [(2, 1)]))
+
+
+def test_receiving_addresses_are_separate_sessions():
+    with Collector("0.0.0.0") as collector:
+        collector.send(STRAIN_TEMPLATE, to="127.0.0.2")
+        collector.send(set_of(256, b"\x01"), to="127.0.0.1")
+        collector.send(set_of(256, b"\x02"), to="127.0.0.2")
+        reading = collector.read()
+        assert reading["collector"] == f"127.0.0.2:{PORT}"
+        assert reading["exporter"] == f"127.0.0.1:{collector.logger.getsockname()[1]}"
+        assert reading["values"] == {"microstrain": 0.02}
+        assert collector.stop()[1]["no_template"] == 1
+
+
+def test_the_largest_messages():
+    with Collector() as collector:
+        collector.send(STRAIN_TEMPLATE)
+        collector.send(set_of(256, bytes(i % 100 for i in range(MAX_SET_BODY))))
+        for i in range(MAX_SET_BODY):
+            assert collector.read()["values"] == {"microstrain": i % 100 / 100}
+
+        width = (MAX_SET_BODY - 4) // 8
+        collector.send(set_of(2, template(256, [(2, 1)] * width)))
+        collector.send(*[set_of(256, b"")] * (MAX_SET_BODY // 4))
+        collector.send(set_of(256, b"\x01" * width * 8))
+        for _ in range(8):
+            assert len(collector.read()["values"]) == width
+
+        size = MAX_SET_BODY - 3
+        collector.send(set_of(2, template(256, [(1, 65535)])))
+        collector.send(set_of(256, struct.pack(">BH", 255, size) + b"g" * size))
+        assert collector.read()["values"] == {"gauge": "g" * size}
+        assert collector.stop()[0] == []
+
+
+def test_a_flood_of_templates_leaves_the_live_ones_alone():
+    with Collector() as collector:
+        collector.send(STRAIN_TEMPLATE)
+        flood = set_of(2, b"".join(template(id, [(2, 1)]) for id in range(256, 5256)))
+        for domain in range(2, 12):
+            collector.send(flood, domain=domain)
+            collector.send(STRAIN_TEMPLATE)
+            collector.send(set_of(256, b"\x01"))
+            assert collector.read()["domain"] == 1
+        assert collector.stop()[1]["over_quota"] == 50_001 - (16 << 20) // 544
+
+
+def test_a_slow_reader_loses_no_readings():
+    with Collector() as collector:
+        collector.send(STRAIN_TEMPLATE)
+        for _ in range(3):
+            collector.send(set_of(256, bytes(10_000)))
+        time.sleep(6)  # longer than a server's ordinary prints would wait
+        for _ in range(30_000):
+            collector.read()
+        assert collector.stop()[1]["readings"] == 30_000
+
+
+def test_a_shutdown_under_load_writes_whole_messages():
+    with Collector() as collector:
+        collector.send(STRAIN_TEMPLATE)
+        for _ in range(500):
+            collector.send(set_of(256, bytes(10_000)))
+        collector.read()
+        lines, counts = collector.stop()
+        assert 1 + len(lines) == counts["readings"] == (counts["datagrams"] - 1) * 10_000
+        assert counts["lost"] > 0
+
+
+def test_a_closed_output_is_a_failure():
+    with Collector() as collector:
+        collector.process.stdout.close()
+        collector.send(STRAIN_TEMPLATE, set_of(256, b"\x01"))
+        assert collector.finish(1)[1]["readings"] == 0
+
+
+# A reading that never comes would otherwise be waited for without end.
+signal.signal(signal.SIGALRM, lambda *_: sys.exit("timed out"))
+signal.alarm(120)
+
+with tempfile.NamedTemporaryFile("w", dir=".", suffix=".csv") as fields_file:
+    fields_file.write(FIELDS)
+    fields_file.flush()
+    for name, test in list(globals().items()):
+        if name.startswith("test_"):
+            began = time.monotonic()
+            test()
+            print(f"{name}: {time.monotonic() - began:.1f} s")
