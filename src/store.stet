@@ -24,6 +24,9 @@ pub type Store {
   used: Int = 0,
   used_by: Map<Addr, Int> = Map(),
 }
+  // The templates that are kept never exceed the total quota.
+  claim @used == @entries.values().sum(entry => entry.cost())
+  claim @used <= @quota.total
 
 pub fn Store.new(lifetime: Duration, quota: Quota = Quota {}) -> Store { Store { lifetime, quota } }
 
@@ -37,6 +40,12 @@ fn Entry.is_live(self, lifetime: Duration, now: MonotonicTime) -> Bool {
 
 // This tests the template's age itself, so expiry doesn't depend on when `remove_expired` runs.
 pub fn Store.live_template(self, key: TemplateKey, now: MonotonicTime) -> Frozen<Template>? {
+  claim if @entries.get(key) is some(entry) and now - entry.announced_at < @lifetime {
+    result == entry.template
+  } else {
+    result is none
+  }
+
   entry = try @entries.get(key)
   if entry.is_live(@lifetime, now) { entry.template } else { none }
 }
@@ -49,6 +58,13 @@ pub fn Store.put(
   take template: Frozen<Template>,
   now: MonotonicTime,
 ) -> Bool {
+  claim @entries.get(key) == if result { Entry { template, announced_at: now } } else { none }
+  claim every other: TemplateKey {
+    other == key or @entries.get(other) == (old @entries).get(other)
+  }
+
+  claim @lifetime == old @lifetime
+
   @remove(key)
   entry = Entry { template, announced_at: now }
   total = @used + entry.cost()
@@ -62,6 +78,13 @@ pub fn Store.put(
 }
 
 pub fn Store.remove(edit self, key: TemplateKey) {
+  claim not @entries.has(key)
+  claim every other: TemplateKey {
+    other == key or @entries.get(other) == (old @entries).get(other)
+  }
+
+  claim @lifetime == old @lifetime
+
   entry = @entries.swap_remove(key) else return
   @used -= entry.cost()
   share = @used_by[key.sender()] - entry.cost()
@@ -70,7 +93,22 @@ pub fn Store.remove(edit self, key: TemplateKey) {
 
 // Frees the room that expired templates take.
 pub fn Store.remove_expired(edit self, now: MonotonicTime) {
-  for key in @entries.keys() {
-    if @live_template(key, now) is none { @remove(key) }
+  // No live template is lost or made to last longer.
+  claim every key: TemplateKey {
+    @entries.get(key)
+      == if (old self).live_template(key, now) is none { none } else { (old @entries).get(key) }
+  }
+
+  claim @lifetime == old @lifetime
+
+  expired = @entries.keys().filter(key => @live_template(key, now) is none)
+  for done, key in expired {
+    invariant @lifetime == old @lifetime
+    invariant every other: TemplateKey {
+      @entries.get(other)
+        == if expired[..done].has(other) { none } else { (old @entries).get(other) }
+    }
+
+    @remove(key)
   }
 }
