@@ -1,6 +1,6 @@
 // Cuts a data set into records, and each record into values (RFC 7011, sections 3.4.3 and 7).
 import cursor { Cursor }
-import ./template { Element, Length, Template }
+import ./template { Element, Field, Length, Template }
 
 // In place of a variable-length value's length, this says that the next two bytes hold it.
 const long_length_marker = 255
@@ -16,9 +16,17 @@ pub data Overrun {}
 
 pub fn split(template: Template, body: [u8]) -> Contents fails Overrun {
   from body
+  claim fails == overruns(template, body)
+  claim if succeeds {
+    result.records.map(record => record.parts()) == records_in(template, body)
+  }
 
   var input = cursor.new(body), records = List<Record>()
   while input.remaining() >= template.min_record_size {
+    invariant overruns(template, body) == overruns(template, input.rest)
+    invariant records_in(template, body)
+      == records.map(record => record.parts()) + records_in(template, input.rest)
+
     records.push(read_record(template, edit input) catch _ { fail Overrun {} })
   }
 
@@ -27,9 +35,20 @@ pub fn split(template: Template, body: [u8]) -> Contents fails Overrun {
 
 fn read_record(template: Template, edit input: Cursor) -> Record {
   from input
+  claim fails == (after_record(template.fields, old input.rest) is none)
+  claim if succeeds {
+    after_record(template.fields, old input.rest) == input.rest
+      and result.parts() == record_at(template.fields, old input.rest)
+  }
 
   var values = List<Value>()
-  for field in template.fields {
+  for done, field in template.fields {
+    invariant after_record(template.fields, old input.rest)
+      == after_record(template.fields[done..], input.rest)
+    invariant record_at(template.fields, old input.rest)
+      == values.map(value => (value.element, value.bytes))
+        + record_at(template.fields[done..], input.rest)
+
     values.push(Value { element: field.element, bytes: read_value(field.length, edit input) })
   }
 
@@ -37,6 +56,12 @@ fn read_record(template: Template, edit input: Cursor) -> Record {
 }
 
 fn read_value(length: Length, edit input: Cursor) -> [u8] {
+  claim if cut_value(length, old input.rest) is some((value, rest)) {
+    succeeds and result == value and input.rest == rest
+  } else {
+    fails
+  }
+
   size = match length {
     :fixed(fixed_size) => Int(fixed_size)
     :variable => {
@@ -46,4 +71,59 @@ fn read_value(length: Length, edit input: Cursor) -> [u8] {
   }
 
   input.bytes(size)
+}
+
+// What follows is the RFC's layout, for the claims above.
+
+// Returns the value at the front of `bytes` and what comes after it, or none if it doesn't fit.
+spec fn cut_value(length: Length, bytes: [u8]) -> ([u8], [u8])? {
+  (start, size) = match length {
+    :fixed(fixed_size) => (0, Int(fixed_size))
+    :variable => match bytes {
+      [255, high, low, ..] => (3, 256 * Int(high) + Int(low))
+      [short, ..] if short < 255 => (1, Int(short))
+      else => return none
+    }
+  }
+
+  if start + size <= bytes.size {
+    (bytes[start..start + size], bytes[start + size..])
+  } else {
+    none
+  }
+}
+
+// Returns what comes after the record at the front of `bytes`, or none if it doesn't fit.
+spec fn after_record(fields: [Field], bytes: [u8]) -> [u8]? {
+  claim if result is some(rest) { rest.size + fields.size <= bytes.size }
+
+  field = fields.first() else return bytes
+  (_, rest) = try cut_value(field.length, bytes)
+  after_record(fields[1..], rest)
+}
+
+spec fn record_at(fields: [Field], bytes: [u8]) -> [(Element, [u8])] {
+  field = fields.first() else return []
+  (value, rest) = cut_value(field.length, bytes) else return []
+  [(field.element, value)] + record_at(fields[1..], rest)
+}
+
+pub spec fn overruns(template: Template, body: [u8]) -> Bool {
+  decreases body.size
+
+  if body.size < template.min_record_size { return false }
+  rest = after_record(template.fields, body) else return true
+  overruns(template, rest)
+}
+
+pub spec fn records_in(template: Template, body: [u8]) -> [[(Element, [u8])]] {
+  decreases body.size
+
+  if body.size < template.min_record_size { return [] }
+  rest = after_record(template.fields, body) else return []
+  [record_at(template.fields, body)] + records_in(template, rest)
+}
+
+pub spec fn Record.parts(self) -> [(Element, [u8])] {
+  @values.map(value => (value.element, value.bytes))
 }
