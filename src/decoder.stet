@@ -1,10 +1,10 @@
 // Decodes a message's data with the current templates, and takes in the templates that it
 // announces.
-import ./message { Header, Item, Malformed, TemplateId }
+import ./message { Header, Item, Malformed, Message, TemplateId }
 import ./problem { Problem }
 import ./records { Contents, Overrun }
 import ./store { Scope, Store, TemplateKey }
-import ./template { Template }
+import ./template { Element, Template }
 import ./udp { Session }
 
 // The contents are none if the set had no live template.
@@ -12,13 +12,49 @@ pub data DataSet { id: TemplateId, contents: Contents? }
 
 pub data Decoded { header: Header, data_sets: List<DataSet>, problems: List<Problem> }
 
-// A message is taken whole or not at all (RFC 7011, section 9.1), so the store isn't touched until
-// all of its data has been decoded.
 pub fn decode(edit store: Store, session: Session, datagram: [u8], now: MonotonicTime) -> Decoded
     fails Malformed | Overrun {
   from datagram
 
-  parsed = message.parse(datagram)
+  // Whatever a datagram holds, it can't stop the collector or touch another session's templates.
+  claim never panics
+  claim terminates
+  claim every key: TemplateKey {
+    key.scope.session == session or store.entries.get(key) == (old store).entries.get(key)
+  }
+
+  claim if fails { identical(store, old store) }
+
+  decode_message(edit store, session, message.parse(datagram), now)
+}
+
+// A message is taken whole or not at all (RFC 7011, section 9.1), so the store isn't touched until
+// all of its data has been decoded.
+fn decode_message(
+  edit store: Store,
+  session: Session,
+  parsed: Message,
+  now: MonotonicTime,
+) -> Decoded {
+  from parsed
+  spec own_scope = Scope { session, domain: parsed.header.domain }
+  claim fails == has_overrun(old store, own_scope, parsed.items, now)
+  claim if fails { identical(store, old store) }
+  claim if succeeds {
+    result.data_sets.map(set => set.parts())
+      == expected_sets(old store, own_scope, parsed.items, now)
+  }
+
+  claim if succeeds {
+    every key: TemplateKey {
+      is_up_to_date(store, old store, key, own_scope, parsed.items, now)
+    }
+  }
+
+  claim if succeeds and not result.problems.has(:over_quota) {
+    has_all(store, own_scope, parsed.items)
+  }
+
   scope = Scope { session, domain: parsed.header.domain }
   data_sets = decode_data(store, scope, parsed.items, now)
   var problems = take_templates(edit store, scope, parsed.items, now)
@@ -28,10 +64,18 @@ pub fn decode(edit store: Store, session: Session, datagram: [u8], now: Monotoni
 
 fn decode_data(store: Store, scope: Scope, items: [Item], now: MonotonicTime) -> List<DataSet> {
   from items
+  claim fails == has_overrun(store, scope, items, now)
+  claim if succeeds {
+    result.map(set => set.parts()) == expected_sets(store, scope, items, now)
+  }
 
   // What this message has announced so far comes before what's in the store.
   var announced = Map<TemplateId, Frozen<Template>?>(), data_sets = List<DataSet>()
-  for item in items {
+  for done, item in items {
+    invariant every id: TemplateId { announced.get(id) == last_announced(items[..done], id) }
+    invariant every at in 0..done { not overruns_at(store, scope, items, at, now) }
+    invariant data_sets.map(set => set.parts()) == expected_sets(store, scope, items[..done], now)
+
     match item {
       :template(id, template) => announced[id] = template
       :data_set(id, body) => {
@@ -64,8 +108,17 @@ fn take_templates(
   items: [Item],
   now: MonotonicTime,
 ) -> List<Problem> {
+  claim every key: TemplateKey { is_up_to_date(store, old store, key, scope, items, now) }
+  claim result.has(:over_quota) or has_all(store, scope, items)
+
   var problems = List<Problem>()
-  for item in items {
+  for done, item in items {
+    invariant every key: TemplateKey {
+      is_up_to_date(store, old store, key, scope, items[..done], now)
+    }
+
+    invariant problems.has(:over_quota) or has_all(store, scope, items[..done])
+
     match item {
       :template(id, some(template)) => {
         if not store.put(TemplateKey { scope, id }, template, now) { problems.push(:over_quota) }
@@ -81,4 +134,84 @@ fn take_templates(
   }
 
   problems
+}
+
+// What follows is SPEC.md's rules, for the claims above.
+
+// Returns none if the items announce nothing under this id.
+spec fn last_announced(items: [Item], id: TemplateId) -> Frozen<Template>?? {
+  last = items.last() else return none
+  if last is :template(other, template) and other == id { return some(template) }
+  last_announced(items[..items.size - 1], id)
+}
+
+// The template for a data set that comes after the `earlier` items in its message.
+spec fn current_template(
+  store: Store,
+  scope: Scope,
+  earlier: [Item],
+  id: TemplateId,
+  now: MonotonicTime,
+) -> Frozen<Template>? {
+  last_announced(earlier, id) else store.live_template(TemplateKey { scope, id }, now)
+}
+
+spec fn overruns_at(
+  store: Store,
+  scope: Scope,
+  items: [Item],
+  at: Int,
+  now: MonotonicTime,
+) -> Bool {
+  items.get(at) is some(:data_set(id, body))
+    and current_template(store, scope, items[..at], id, now) is some(template)
+    and records.overruns(template.value, body)
+}
+
+spec fn has_overrun(store: Store, scope: Scope, items: [Item], now: MonotonicTime) -> Bool {
+  any at in 0..items.size { overruns_at(store, scope, items, at, now) }
+}
+
+// The records of each data set in order, or none for a set that has no current template.
+spec fn expected_sets(
+  store: Store,
+  scope: Scope,
+  items: [Item],
+  now: MonotonicTime,
+) -> [[[(Element, [u8])]]?] {
+  last = items.last() else return []
+  earlier = items[..items.size - 1]
+  :data_set(id, body) = last else return expected_sets(store, scope, earlier, now)
+  template = current_template(store, scope, earlier, id, now)
+    else return expected_sets(store, scope, earlier, now) + [none]
+  expected_sets(store, scope, earlier, now) + [some(records.records_in(template.value, body))]
+}
+
+spec fn DataSet.parts(self) -> [[(Element, [u8])]]? {
+  contents = @contents else return none
+  contents.records.map(record => record.parts())
+}
+
+// After a message, a key that it announced has the last such template, or none if that's unusable
+// or there was no room. Any other key has what it had, at the same age.
+spec fn is_up_to_date(
+  after: Store,
+  before: Store,
+  key: TemplateKey,
+  scope: Scope,
+  items: [Item],
+  now: MonotonicTime,
+) -> Bool {
+  if key.scope == scope and last_announced(items, key.id) is some(announced) {
+    entry = after.entries.get(key) else return true
+    announced == entry.template and entry.announced_at == now
+  } else {
+    after.entries.get(key) == before.entries.get(key)
+  }
+}
+
+spec fn has_all(store: Store, scope: Scope, items: [Item]) -> Bool {
+  every id: TemplateId {
+    if last_announced(items, id) is some(some(_)) { store.entries.has(TemplateKey { scope, id }) }
+  }
 }

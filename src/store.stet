@@ -24,9 +24,15 @@ pub type Store {
   used: Int = 0,
   used_by: Map<Addr, Int> = Map(),
 }
-  // The templates that are kept never exceed the total quota.
+  // The templates that are kept never exceed the quota, in all or for one address.
   claim @used == @entries.values().sum(entry => entry.cost())
   claim @used <= @quota.total
+  claim every address: Addr { (@used_by.get(address) else 0) == cost_of(@entries, address) }
+  claim every _, share in @used_by { 0 < share <= @quota.per_address }
+
+spec fn cost_of(entries: Map<TemplateKey, Entry>, address: Addr) -> Int {
+  entries.entry_list().sum(kept => if kept.key.sender() == address { kept.value.cost() } else { 0 })
+}
 
 pub fn Store.new(lifetime: Duration, quota: Quota = Quota {}) -> Store { Store { lifetime, quota } }
 
@@ -58,6 +64,14 @@ pub fn Store.put(
   take template: Frozen<Template>,
   now: MonotonicTime,
 ) -> Bool {
+  // It's only refused if it wouldn't fit beside the others.
+  spec cost = Entry { template: old template, announced_at: now }.cost()
+  claim result
+    or @used + cost > @quota.total
+    or cost_of(@entries, key.sender()) + cost > @quota.per_address
+
+  // However full the store is, a refresh is never refused.
+  claim if (old @entries).get(key) is some(kept) and kept.template == template { result }
   claim @entries.get(key) == if result { Entry { template, announced_at: now } } else { none }
   claim every other: TemplateKey {
     other == key or @entries.get(other) == (old @entries).get(other)
