@@ -37,6 +37,8 @@ pub table DataType | label: Str             | is_number: Bool {
 
 // Returns the value as JSON, or none if the bytes aren't a value of this type.
 pub fn to_json(data_type: DataType, factor: Scale, bytes: [u8], export_time: u32) -> Text? {
+  claim never panics
+
   match data_type {
     :unsigned8 => factor.times_integer(try unsigned(bytes, 1))
     :unsigned16 => factor.times_integer(try unsigned(bytes, 2))
