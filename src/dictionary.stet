@@ -23,6 +23,7 @@ data Row { enterprise: u32, id: ElementId, name: Text, data_type: Text, scale: T
 Row is csv.Csv { data_type as "type" }
 
 pub table Mistake  | reason: Literal {
+  bad_heading      | "the first line has to name the columns enterprise, id, name, type and scale"
   bad_name         | "a name can't be blank, or contain / or #"
   repeated_name    | "another field has that name"
   repeated_element | "another field has that enterprise and id"
@@ -48,6 +49,10 @@ pub fn parse(text: Str) -> Dictionary {
   var names = Set.of(Standard.all.map(standard => copy standard.label))
   var reader = csv.named_reader(text, ',')
   reader.rename_columns(name => name.trim().lower_ascii())
+  if not csv.column_names<Row>().all(column => reader.names.has(column)) {
+    fail BadRow { line: 1, mistake: :bad_heading }
+  }
+
   while reader.next() {
     line = reader.line
     row = reader.decode<Row>(csv.RecordOptions { trim_cells: true })

@@ -42,8 +42,15 @@ test "an id or an enterprise that can't be sent is refused" {
 }
 
 test "a misspelled scale column doesn't leave readings unscaled" {
-  expect parse("enterprise,id,name,type,scael\n7,1,strain,signed32,0.01\n") fails csv.RecordError {
-    column: "scale",
-    ..,
+  expect parse("enterprise,id,name,type,scael\n7,1,strain,signed32,0.01\n") fails BadRow {
+    line: 1,
+    mistake: :bad_heading,
+  }
+}
+
+test "a file with no heading isn't taken for one with no fields" {
+  expect parse(each("", "7,1,strain,signed32,0.01\n")) fails BadRow {
+    line: 1,
+    mistake: :bad_heading,
   }
 }
