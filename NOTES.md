@@ -12,3 +12,20 @@
 4. Data with no live template, or with lengths that overrun its set, is counted and never becomes a reading.
 5. Every other record is written once, in the order it arrived, and each number in it is what the logger sent times the engineers' scale factor.
 6. No datagram can crash the collector, hang it or use up its memory.
+
+## Other rules
+- A template's age runs on the steady clock, from when the collector read it. It has expired once its age equals the lifetime.
+- Data that arrives before its template isn't held for later.
+- Withdrawals are ignored, as RFC 7011 (8.4) says for UDP.
+- An options template isn't used, but it ends any template with the same id. Its data counts as having no template.
+- Templates may take 256 MiB in all, and 16 MiB for one sending address, at 512 bytes each and 32 for each field. That's about 25,000 small ones for an address. Expired ones give up their room within a minute.
+- A template with no room decodes only the rest of its own message, and still ends the one that it replaces.
+- A datagram holds exactly one message. Sequence numbers are passed on, but aren't used to find gaps or duplicates.
+- Fields of length 0, and IANA's paddingOctets, are left out of readings.
+- An integer may be sent in fewer bytes than its type has, and a float64 in four. Any other wrong size, a NaN, an infinity, a boolean other than 1 or 2, text that isn't UTF-8 and a time after the year 9999 are written raw. The rest of the record is still decoded.
+- Zero bytes at the end of a string are removed.
+- Scaling is exact in decimal, for a factor of up to 15 significant digits. A longer one is rounded to the nearest 64-bit float. A float that a logger sent is taken as the shortest decimal that stands for it.
+- A time in microseconds or nanoseconds is taken to be within 68 years of the message's export time, so it carries on past 2036.
+- In the fields file, each name and each enterprise and id appears once, a name has no `/` or `#`, and a scale isn't 0. Extra columns are ignored. It's only read at startup.
+- If the output's reader is slow, the collector waits for it, and datagrams that overflow the system's buffer count as `lost`. Counts aren't logged during that wait.
+- A shutdown finishes the message in hand, and drops those still waiting. If the reader doesn't take that message within about 7 seconds, the last line may be cut short, and the exit code is 1.
