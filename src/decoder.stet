@@ -113,6 +113,7 @@ fn take_templates(
 
   var problems = List<Problem>()
   for done, item in items {
+    // The store is as it would be if the message had ended here.
     invariant every key: TemplateKey {
       is_up_to_date(store, old store, key, scope, items[..done], now)
     }

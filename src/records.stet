@@ -23,6 +23,7 @@ pub fn split(template: Template, body: [u8]) -> Contents fails Overrun {
 
   var input = cursor.new(body), records = List<Record>()
   while input.remaining() >= template.min_record_size {
+    // The records that have been read all fit, so any overrun is in what's left.
     invariant overruns(template, body) == overruns(template, input.rest)
     invariant records_in(template, body)
       == records.map(record => record.parts()) + records_in(template, input.rest)

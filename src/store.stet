@@ -117,7 +117,6 @@ pub fn Store.remove_expired(edit self, now: MonotonicTime) {
 
   expired = @entries.keys().filter(key => @live_template(key, now) is none)
   for done, key in expired {
-    invariant @lifetime == old @lifetime
     invariant every other: TemplateKey {
       @entries.get(other)
         == if expired[..done].has(other) { none } else { (old @entries).get(other) }
