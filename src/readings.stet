@@ -1,6 +1,7 @@
 // Writes each record as a reading, which is one line of JSON. README.md describes the format.
 import codec
 import json
+import time
 import ./decoder { Decoded }
 import ./dictionary { Definition, Dictionary }
 import ./message { Header }
@@ -39,7 +40,7 @@ pub fn of(decoded: Decoded, session: Session, received: Moment, fields: Dictiona
 // Returns the members that all of a message's readings begin with.
 fn origin_members(header: Header, session: Session, received: Moment) -> Text {
   var members = ""
-  add_member(edit members, `"received"`, json.quote("{received}"))
+  add_member(edit members, `"received"`, json.quote(time.format_ms(received)))
   add_member(edit members, `"exported"`, json.quote(values.seconds_text(header.export_time)))
   add_member(edit members, `"exporter"`, json.quote("{session.exporter}"))
   add_member(edit members, `"collector"`, json.quote("{session.collector}"))

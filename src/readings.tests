@@ -11,7 +11,7 @@ fn readings_in(datagram: [u8]) -> Readings {
   var templates = Store.new(10m)
   session = session_of("[2001:db8::7]:5000", "[2001:db8::1]:4739")
   decoded = decoder.decode(edit templates, session, datagram, Clock.monotonic())
-  of(decoded, session, Moment.from_ms(1_799_193_601_500), dictionary.parse(fields_file))
+  of(decoded, session, Moment.from_ms(1_799_193_601_500) + 49us, dictionary.parse(fields_file))
 }
 
 fn readings_of(fields: [List<u8>], body: [u8]) -> Readings {
