@@ -98,6 +98,9 @@ spec fn cut_value(length: Length, bytes: [u8]) -> ([u8], [u8])? {
 spec fn after_record(fields: [Field], bytes: [u8]) -> [u8]? {
   claim if result is some(rest) { rest.size + fields.size <= bytes.size }
 
+  // So a whole record is never taken for padding.
+  claim if result is not none { fields.sum(field => field.min_size()) <= bytes.size }
+
   field = fields.first() else return bytes
   (_, rest) = try cut_value(field.length, bytes)
   after_record(fields[1..], rest)
