@@ -30,12 +30,16 @@ pub fn listen(address: net.Address) -> Receiver {
   Receiver { socket, local }
 }
 
+// A Peer that's all zeros has no endpoint, as it also stands for a Unix socket. Over UDP it's
+// [::]:0, which anyone can forge as their own address.
 fn endpoint_of(peer: net.Peer) -> Endpoint {
-  peer.endpoint() else panic("both ends of a UDP datagram have addresses")
+  peer.endpoint() else Endpoint { address: :v6(0, 0), port: 0 }
 }
 
 // Waits for a datagram. Returns none if the wait timed out or was canceled.
 pub fn Receiver.next(self) -> Datagram? {
+  claim never panics
+
   var bytes = List<u8>()
   match Datagrams.receive(@socket, edit bytes, max_datagram_size) {
     :ok(received) => {

@@ -28,6 +28,11 @@ def template(template_id, fields):
     return struct.pack(">HH", template_id, len(fields)) + specifiers
 
 
+def message(*sets, domain=1):
+    body = b"".join(sets)
+    return struct.pack(">HHIII", 10, 16 + len(body), int(time.time()), 0, domain) + body
+
+
 class Collector:
     def __init__(self, host="127.0.0.1"):
         self.process = subprocess.Popen(
@@ -44,9 +49,7 @@ class Collector:
         self.process.wait()
 
     def send(self, *sets, to="127.0.0.1", domain=1):
-        body = b"".join(sets)
-        header = struct.pack(">HHIII", 10, 16 + len(body), int(time.time()), 0, domain)
-        self.logger.sendto(header + body, (to, PORT))
+        self.logger.sendto(message(*sets, domain=domain), (to, PORT))
 
     def read(self):
         return json.loads(self.process.stdout.readline())
@@ -77,6 +80,39 @@ def test_receiving_addresses_are_separate_sessions():
         assert reading["exporter"] == f"127.0.0.1:{collector.logger.getsockname()[1]}"
         assert reading["values"] == {"microstrain": 0.02}
         assert collector.stop()[1]["no_template"] == 1
+
+
+def send_from_nowhere(raw_socket, payload):
+    """Sends a datagram to [::1] whose source is [::]:0."""
+    addresses = bytes(16) + socket.inet_pton(socket.AF_INET6, "::1")
+    size = 8 + len(payload)
+    head = struct.pack(">HHH", 0, PORT, size)
+    summed = addresses + struct.pack(">II", size, socket.IPPROTO_UDP) + head + payload
+    checksum = 0xffff - int.from_bytes(summed + bytes(len(summed) % 2), "big") % 0xffff
+    ip_header = struct.pack(">IHBB", 6 << 28, size, socket.IPPROTO_UDP, 64) + addresses
+    raw_socket.sendto(ip_header + head + struct.pack(">H", checksum) + payload, ("::1", 0))
+
+
+def test_a_sender_whose_address_is_all_zeros():
+    try:
+        raw_socket = socket.socket(socket.AF_INET6, socket.SOCK_RAW, socket.IPPROTO_RAW)
+        raw_socket.bind(("::1", 0))
+    except OSError as error:
+        # src/udp.tests has the same sender, on a simulated network.
+        print(f"skipped, as forging a sender takes IPv6 and a raw socket: {error}")
+        return
+    with raw_socket, Collector("[::1]") as collector:
+        send_from_nowhere(raw_socket, message(STRAIN_TEMPLATE, set_of(256, b"\x01")))
+        assert collector.read()["exporter"] == "[::]:0"
+        assert collector.stop()[1]["readings"] == 1
+
+
+def test_an_empty_datagram_is_only_counted():
+    with Collector() as collector:
+        collector.logger.sendto(b"", ("127.0.0.1", PORT))
+        collector.send(STRAIN_TEMPLATE, set_of(256, b"\x01"))
+        collector.read()
+        assert collector.stop()[1]["malformed"] == 1
 
 
 def test_the_largest_messages():
