@@ -33,12 +33,31 @@ pub fn listen(address: net.Address) -> Receiver {
 // A Peer that's all zeros has no endpoint, as it also stands for a Unix socket. Over UDP it's
 // [::]:0, which anyone can forge as their own address.
 fn endpoint_of(peer: net.Peer) -> Endpoint {
+  claim if peer.endpoint() is some(known) { result == known }
+
   peer.endpoint() else Endpoint { address: :v6(0, 0), port: 0 }
 }
 
 // Waits for a datagram. Returns none if the wait timed out or was canceled.
 pub fn Receiver.next(self) -> Datagram? {
   claim never panics
+
+  // What's received is returned whole, and its session has both of its ends.
+  claim Datagrams.receive.calls.size == 1
+  claim before Datagrams.receive(_, into, limit) { into.is_empty() and limit >= 65_535 }
+  claim every Datagrams.receive(_, bytes, _) returned answer {
+    if answer is :ok(received) {
+      succeeds
+        and result is some(datagram)
+        and datagram.bytes == bytes
+        and datagram.session.exporter == endpoint_of(received.sender)
+        and datagram.session.zone == received.sender.zone
+        and datagram.session.collector.address == endpoint_of(received.sent_to).address
+        and datagram.session.collector.port == @local.port
+    } else {
+      fails or result is none
+    }
+  }
 
   var bytes = List<u8>()
   match Datagrams.receive(@socket, edit bytes, max_datagram_size) {

@@ -1,7 +1,20 @@
 import fake_net
+import tasks
 import ./wire { session_of }
 
 with fake_net
+
+test "a session has the sender's address and port, and those that it sent to" {
+  socket = net.listen_udp("::", 4739)
+  expect Datagrams.set_option(socket, :packet_info, :on) is :done
+  receiver = Receiver { socket, local: try addr.parse_endpoint("[::]:4739") }
+
+  fake_net.at("10.0.0.7")
+  expect Udp.send(net.listen_udp("::", 5000), "127.0.0.2", 4739, "hello") is :sent
+  session = session_of("10.0.0.7:5000", "127.0.0.2:4739")
+  expect receiver.next() == Datagram { session, bytes: "hello" }
+  expect tasks.limit_waits(1s, () => receiver.next()) is none
+}
 
 // The simulated network can't send from port 0. But a Unix socket's sender is the same Peer of all
 // zeros as [::]:0 is, so one stands in for it.
