@@ -3,7 +3,7 @@ import json
 import server/scenarios {
   Checkpoint, checkpoint, move_clock, run_command, send_sigterm, udp_connect_to, wait, write_bytes,
 }
-import ./wire { message_of, set_of, template_set, variable, vendor_field }
+import ./wire { iana_field, message_of, set_of, template_set, variable, vendor_field }
 
 with scenarios
 
@@ -90,6 +90,36 @@ test "the lifetime can be set, and a refresh starts it again" {
     expect send("north", [seven]).size == 1
     wait(1s)
     expect send("north", [seven]).is_empty()
+  })
+}
+
+// Each of these takes 512 KiB of an address's 16 MiB, so together they leave no room at all.
+fn fill_share(logger: Str) {
+  fields = List.filled(16_368, iana_field(1, 1))
+  for id in 1000..1032 { _ = send(logger, [template_set(u16(id), fields)]) }
+}
+
+// Announces a template, and returns whether it still decodes data in the next message.
+fn can_add_template(logger: Str) -> Bool {
+  _ = send(logger, [strain_template])
+  send(logger, [seven]).size == 1
+}
+
+test "expired templates give up their room within a minute, whether or not datagrams arrive" {
+  is_busy = each(false, true)
+  with_collector(["--template-lifetime", "2m"], () => {
+    // These expire just after the third minute begins, and so have the longest wait.
+    fill_share("north")
+    expect not can_add_template("south")
+    wait(1m + 50s)
+    expect not can_add_template("south")
+
+    for _ in 0..14 {
+      wait(5s)
+      if is_busy { _ = send("south", [seven]) }
+    }
+
+    expect can_add_template("south")
   })
 }
 
