@@ -17,6 +17,11 @@ pub data Entry { template: Frozen<Template>, announced_at: MonotonicTime }
 // them, so one sending address only gets a share.
 pub data Quota { total: Size = 256 << 20, per_address: Size = 16 << 20 }
 
+// These are NOTES.md's limits, which hold whatever quota a store is given.
+spec fn is_within_limits(quota: Quota) -> Bool {
+  quota.total <= 268_435_456 and quota.per_address <= 16_777_216
+}
+
 pub type Store {
   pub readonly lifetime: Duration,
   pub readonly quota: Quota,
@@ -25,6 +30,7 @@ pub type Store {
   used_by: Map<Addr, Int> = Map(),
 }
   // The templates that are kept never exceed the quota, in all or for one address.
+  claim is_within_limits(@quota)
   claim @used == @entries.values().sum(entry => entry.cost())
   claim @used <= @quota.total
   claim every address: Addr { (@used_by.get(address) else 0) == cost_of(@entries, address) }
@@ -34,11 +40,19 @@ spec fn cost_of(entries: Map<TemplateKey, Entry>, address: Addr) -> Int {
   entries.entry_list().sum(kept => if kept.key.sender() == address { kept.value.cost() } else { 0 })
 }
 
-pub fn Store.new(lifetime: Duration, quota: Quota = Quota {}) -> Store { Store { lifetime, quota } }
+pub fn Store.new(lifetime: Duration, quota: Quota = Quota {}) -> Store {
+  proved require is_within_limits(quota)
+
+  Store { lifetime, quota }
+}
 
 fn TemplateKey.sender(self) -> Addr { @scope.session.exporter.address }
 
-fn Entry.cost(self) -> Int { bytes_per_template + bytes_per_field * @template.fields.size }
+fn Entry.cost(self) -> Int {
+  claim result == 512 + 32 * @template.fields.size
+
+  bytes_per_template + bytes_per_field * @template.fields.size
+}
 
 fn Entry.is_live(self, lifetime: Duration, now: MonotonicTime) -> Bool {
   now - @announced_at < lifetime

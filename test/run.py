@@ -148,6 +148,24 @@ def test_a_flood_of_templates_leaves_the_live_ones_alone():
         assert collector.stop()[1]["over_quota"] == 50_001 - (16 << 20) // 544
 
 
+def test_a_flood_from_many_addresses_stops_at_256_mib():
+    # At 512 bytes and 32 for each field, this takes 256 KiB, so 64 fill one address's share.
+    wide_template = set_of(2, template(256, [(2, 1)] * 8176))
+    with Collector() as collector:
+        collector.send(STRAIN_TEMPLATE)
+        for host in range(2, 19):
+            with socket.socket(socket.AF_INET, socket.SOCK_DGRAM) as flooder:
+                flooder.bind((f"127.0.0.{host}", 0))
+                for domain in range(64):
+                    flooder.sendto(message(wide_template, domain=domain), ("127.0.0.1", PORT))
+                    # Waiting for a reading keeps the system's buffer from overflowing.
+                    collector.send(set_of(256, b"\x01"))
+                    collector.read()
+        counts = collector.stop()[1]
+        # There's room for 1,024, less one because of the small template.
+        assert counts["lost"] == 0 and counts["over_quota"] == 17 * 64 - 1023
+
+
 def test_a_slow_reader_loses_no_readings():
     with Collector() as collector:
         collector.send(STRAIN_TEMPLATE)
