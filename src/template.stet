@@ -3,7 +3,8 @@
 // Says what a field means. Enterprise 0 stands for IANA's standard elements.
 pub data Element { enterprise: u32, id: u16 }
 
-pub type FixedSize = u16 where it >= 1
+// On the wire, 65,535 stands for a variable length.
+pub type FixedSize = u16 where 1 <= it < 65_535
 
 // A variable-length value carries its own length in each record.
 pub type Length = fixed(FixedSize) | variable
