@@ -1,6 +1,6 @@
 // Decodes a message's data with the current templates, and takes in the templates that it
 // announces.
-import ./message { Header, Item, Malformed, Message, TemplateId }
+import ./message { Header, Item, Malformed, TemplateId }
 import ./problem { Problem }
 import ./records { Contents, Overrun }
 import ./store { Scope, Store, TemplateKey }
@@ -12,6 +12,8 @@ pub data DataSet { id: TemplateId, contents: Contents? }
 
 pub data Decoded { header: Header, data_sets: List<DataSet>, problems: List<Problem> }
 
+// A message is taken whole or not at all (RFC 7011, section 9.1), so the store isn't touched until
+// all of its data has been decoded.
 pub fn decode(edit store: Store, session: Session, datagram: [u8], now: MonotonicTime) -> Decoded
     fails Malformed | Overrun {
   from datagram
@@ -24,37 +26,28 @@ pub fn decode(edit store: Store, session: Session, datagram: [u8], now: Monotoni
   }
 
   claim if fails { identical(store, old store) }
+  claim store.lifetime == (old store).lifetime
 
-  decode_message(edit store, session, message.parse(datagram), now)
-}
-
-// A message is taken whole or not at all (RFC 7011, section 9.1), so the store isn't touched until
-// all of its data has been decoded.
-fn decode_message(
-  edit store: Store,
-  session: Session,
-  parsed: Message,
-  now: MonotonicTime,
-) -> Decoded {
-  from parsed
-  spec own_scope = Scope { session, domain: parsed.header.domain }
-  claim fails == has_overrun(old store, own_scope, parsed.items, now)
-  claim if fails { identical(store, old store) }
-  claim if succeeds {
-    result.data_sets.map(set => set.parts())
-      == expected_sets(old store, own_scope, parsed.items, now)
-  }
-
-  claim if succeeds {
-    every key: TemplateKey {
-      is_up_to_date(store, old store, key, own_scope, parsed.items, now)
+  // The claims of `message.parse` say when it fails, and how `parsed` follows from the bytes.
+  claim if message.parse(datagram) returns parsed {
+    scope = Scope { session, domain: parsed.header.domain }
+    if has_overrun(old store, scope, parsed.items, now) {
+      fails Overrun
+    } else {
+      succeeds
+        and result.header == parsed.header
+        and result.data_sets.map(set => set.parts())
+          == expected_sets(old store, scope, parsed.items, now)
+        and (every key: TemplateKey {
+          is_up_to_date(store, old store, key, scope, parsed.items, now)
+        })
+        and (result.problems.has(:over_quota) or has_all(store, scope, parsed.items))
     }
+  } else {
+    fails Malformed
   }
 
-  claim if succeeds and not result.problems.has(:over_quota) {
-    has_all(store, own_scope, parsed.items)
-  }
-
+  parsed = message.parse(datagram)
   scope = Scope { session, domain: parsed.header.domain }
   data_sets = decode_data(store, scope, parsed.items, now)
   var problems = take_templates(edit store, scope, parsed.items, now)
@@ -173,24 +166,24 @@ spec fn has_overrun(store: Store, scope: Scope, items: [Item], now: MonotonicTim
   any at in 0..items.size { overruns_at(store, scope, items, at, now) }
 }
 
-// The records of each data set in order, or none for a set that has no current template.
+// Each data set in order, as its id and its records. They're none if it has no current template.
 spec fn expected_sets(
   store: Store,
   scope: Scope,
   items: [Item],
   now: MonotonicTime,
-) -> [[[(Element, [u8])]]?] {
+) -> [(TemplateId, [[(Element, [u8])]]?)] {
   last = items.last() else return []
   earlier = items[..items.size - 1]
   :data_set(id, body) = last else return expected_sets(store, scope, earlier, now)
   template = current_template(store, scope, earlier, id, now)
-    else return expected_sets(store, scope, earlier, now) + [none]
-  expected_sets(store, scope, earlier, now) + [some(records.records_in(template.value, body))]
+    else return expected_sets(store, scope, earlier, now) + [(id, none)]
+  expected_sets(store, scope, earlier, now) + [(id, some(records.records_in(template.value, body)))]
 }
 
-spec fn DataSet.parts(self) -> [[(Element, [u8])]]? {
-  contents = @contents else return none
-  contents.records.map(record => record.parts())
+spec fn DataSet.parts(self) -> (TemplateId, [[(Element, [u8])]]?) {
+  contents = @contents else return (@id, none)
+  (@id, some(contents.records.map(record => record.parts())))
 }
 
 // After a message, a key that it announced has the last such template, or none if that's unusable
