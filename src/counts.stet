@@ -11,6 +11,15 @@ pub type Counts {
 
 pub fn Counts.new() -> Counts { Counts {} }
 
+pub fn Counts.total(self, problem: Problem) -> Int { @problems.get(problem) else 0 }
+
+// Whether each total has gone up from `before` by the number of times that it's in `added`.
+pub spec fn Counts.has_added(self, before: Counts, added: [Problem]) -> Bool {
+  every problem: Problem {
+    @total(problem) == min(before.total(problem) + added.count_of(problem), Int.max_value())
+  }
+}
+
 pub fn Counts.add_datagram(edit self) { @datagrams += 1 }
 
 pub fn Counts.add_readings(edit self, count: Size) { @readings += count }
@@ -18,18 +27,20 @@ pub fn Counts.add_readings(edit self, count: Size) { @readings += count }
 // Returns true for the first problem of its kind since the last report. Only that one is logged, so
 // a faulty logger can't flood the log.
 pub fn Counts.add_problem(edit self, problem: Problem) -> Bool {
+  claim @has_added(old self, [problem])
+
   @problems.increment(problem)
   @seen_since_report.add(problem)
 }
 
 // Returns the totals as JSON. `lost` is how many datagrams the system dropped, if it says.
 pub fn Counts.report(edit self, lost: Int?) -> Text {
+  claim @has_added(old self, [])
+
   @seen_since_report.clear()
   var totals =
     json.object().put("datagrams", @datagrams).put("lost", lost).put("readings", @readings)
-  for problem in Problem.all {
-    totals = totals.put(problem.name, @problems.get(problem) else 0)
-  }
+  for problem in Problem.all { totals = totals.put(problem.name, @total(problem)) }
 
   totals.finish()
 }

@@ -47,6 +47,11 @@ pub fn decode(edit store: Store, session: Session, datagram: [u8], now: Monotoni
     fails Malformed
   }
 
+  // Each data set that had no live template is reported, once.
+  claim if succeeds {
+    result.problems.count_of(:no_template) == result.data_sets.count(set => set.contents is none)
+  }
+
   parsed = message.parse(datagram)
   scope = Scope { session, domain: parsed.header.domain }
   data_sets = decode_data(store, scope, parsed.items, now)
@@ -103,6 +108,7 @@ fn take_templates(
 ) -> List<Problem> {
   claim every key: TemplateKey { is_up_to_date(store, old store, key, scope, items, now) }
   claim result.has(:over_quota) or has_all(store, scope, items)
+  claim result.count_of(:no_template) == 0
 
   var problems = List<Problem>()
   for done, item in items {

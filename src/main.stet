@@ -52,6 +52,31 @@ fn Collector.collect_until(edit self, receiver: udp.Receiver, deadline: Monotoni
 }
 
 fn Collector.handle(edit self, session: udp.Session, datagram: [u8]) {
+  // The datagram is decoded once, with the collector's templates, at the time that it's handled.
+  claim decoder.decode.calls.size == 1
+  claim before decoder.decode(templates, sender, bytes, now) {
+    identical(templates, old @templates)
+      and sender == session
+      and bytes == datagram
+      and last Clock.monotonic returned now
+  }
+
+  // A message that's discarded is counted, and prints nothing.
+  claim every decoder.decode failed why {
+    io.printed() == "" and match why {
+      Malformed(_) => @counts.has_added(old @counts, [:malformed])
+      Overrun(_) => @counts.has_added(old @counts, [:overrun])
+    }
+  }
+
+  // Any other has each of its problems counted.
+  claim every decoder.decode(templates, _, _, _) returned _ { identical(@templates, templates) }
+  claim after decoder.decode returned decoded {
+    any readings.of returned written {
+      @counts.has_added(old @counts, decoded.problems + written.problems)
+    }
+  }
+
   @counts.add_datagram()
   decoded = decoder.decode(edit @templates, session, datagram, Clock.monotonic()) catch e {
     match e {
@@ -63,13 +88,23 @@ fn Collector.handle(edit self, session: udp.Session, datagram: [u8]) {
   }
 
   written = readings.of(decoded, session, Clock.now(), @fields)
-  for problem in decoded.problems + written.problems { @note(session, problem) }
+  @note_all(session, decoded.problems + written.problems)
   if written.count == 0 { return }
 
   // A server's Console drops lines if its reader is slow, where this waits. As a cleanup, it also
   // finishes the message in hand during a shutdown.
   as_cleanup(() => io.write_stdout(written.lines))
   @counts.add_readings(written.count)
+}
+
+fn Collector.note_all(edit self, session: udp.Session, problems: [Problem]) {
+  claim @counts.has_added(old @counts, problems)
+
+  for done, problem in problems {
+    invariant @counts.has_added(old @counts, problems[..done])
+
+    @note(session, problem)
+  }
 }
 
 fn Collector.note(edit self, session: udp.Session, problem: Problem, detail: LogLine = "") {
