@@ -123,6 +123,8 @@ fn milliseconds_text(since_1970: u64) -> Text? {
 // Reads an NTP timestamp, to the nearest multiple of `step` nanoseconds. Its seconds start again
 // from 0 in 2036, so this takes the time that's closest to the export time (section 5.2).
 fn ntp_time(seconds: u32, fraction: u32, export_time: u32, step: u16) -> Timestamp {
+  require step >= 1
+
   since_export = i32.wrap(Int(seconds) - ntp_seconds_before_1970 - Int(export_time))
   steps = (Int(fraction) * (nanos_per_second / Int(step)) + (1 << 31)) >> 32
   Timestamp.from_nanos((Int(export_time) + Int(since_export)) * nanos_per_second + steps * step)
