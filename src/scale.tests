@@ -33,3 +33,10 @@ test "a product reads back as the nearest float to the exact answer" (
 test "an unscaled float reads back as itself" (value: F64) {
   expect unscaled.times_float(value)?.to_float() == if value.is_finite() { value } else { none }
 }
+
+type FifteenDigits = Int where 100_000_000_000_000 <= it <= 999_999_999_999_999
+
+test "a factor of 15 significant digits is read exactly" (digits: FifteenDigits, exponent: i8) {
+  if digits % 10 == 0 { return }
+  expect factor("{digits}e{exponent}") == Scale { digits, exponent: Int(exponent) }
+}

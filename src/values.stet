@@ -38,6 +38,23 @@ pub table DataType | label: Str             | is_number: Bool {
 // Returns the value as JSON, or none if the bytes aren't a value of this type.
 pub fn to_json(data_type: DataType, factor: Scale, bytes: [u8], export_time: u32) -> Text? {
   claim never panics
+  claim terminates
+
+  // A number is what the logger sent, times its factor. It's only refused if its size is wrong, or
+  // it isn't finite.
+  claim match data_type {
+    :unsigned8 => is_scaled(result, factor, sent_unsigned(bytes, 1))
+    :unsigned16 => is_scaled(result, factor, sent_unsigned(bytes, 2))
+    :unsigned32 => is_scaled(result, factor, sent_unsigned(bytes, 4))
+    :unsigned64 => is_scaled(result, factor, sent_unsigned(bytes, 8))
+    :signed8 => is_scaled(result, factor, sent_signed(bytes, 1))
+    :signed16 => is_scaled(result, factor, sent_signed(bytes, 2))
+    :signed32 => is_scaled(result, factor, sent_signed(bytes, 4))
+    :signed64 => is_scaled(result, factor, sent_signed(bytes, 8))
+    :float32 => is_scaled_float(result, factor, sent_float(bytes, 4))
+    :float64 => is_scaled_float(result, factor, sent_float(bytes, 8))
+    else => not data_type.is_number
+  }
 
   match data_type {
     :unsigned8 => factor.times_integer(try unsigned(bytes, 1))
@@ -81,6 +98,8 @@ type IntegerSize = Int where 1 <= it <= 8
 
 // An integer may be sent in fewer bytes than its type has (section 6.2).
 fn unsigned(bytes: [u8], max_size: IntegerSize) -> Integer? {
+  claim result == sent_unsigned(bytes, max_size)
+
   if bytes.is_empty() or bytes.size > max_size { return none }
   var value: u64 = 0
   for byte in bytes { value = value * 256 + byte }
@@ -88,6 +107,8 @@ fn unsigned(bytes: [u8], max_size: IntegerSize) -> Integer? {
 }
 
 fn signed(bytes: [u8], max_size: IntegerSize) -> Integer? {
+  claim result == sent_signed(bytes, max_size)
+
   if bytes.is_empty() or bytes.size > max_size { return none }
   var value = Int(i8.wrap(bytes[0]))
   for byte in bytes[1..] { value = value * 256 + byte }
@@ -128,4 +149,31 @@ fn ntp_time(seconds: u32, fraction: u32, export_time: u32, step: u16) -> Timesta
   since_export = i32.wrap(Int(seconds) - ntp_seconds_before_1970 - Int(export_time))
   steps = (Int(fraction) * (nanos_per_second / Int(step)) + (1 << 31)) >> 32
   Timestamp.from_nanos((Int(export_time) + Int(since_export)) * nanos_per_second + steps * step)
+}
+
+// What follows is the RFC's encoding of numbers, for the claims above.
+
+spec fn sent_unsigned(bytes: [u8], max_size: Int) -> Int? {
+  if 1 <= bytes.size <= max_size { big_endian(bytes) } else { none }
+}
+
+// It's in two's complement.
+spec fn sent_signed(bytes: [u8], max_size: Int) -> Int? {
+  value = try sent_unsigned(bytes, max_size)
+  if bytes[0] >= 128 { value - pow256(bytes.size) } else { value }
+}
+
+spec fn sent_float(bytes: [u8], max_size: Int) -> F64? {
+  if bytes.size == 4 { return F32.from_bits(try bytes.be32(0)).shortest_f64() }
+  if bytes.size == 8 and max_size == 8 { F64.from_bits(try bytes.be64(0)) } else { none }
+}
+
+spec fn is_scaled(text: Text?, factor: Scale, sent: Int?) -> Bool {
+  value = sent else return text is none
+  text is some(written) and factor.is_product(written, value, 0)
+}
+
+spec fn is_scaled_float(text: Text?, factor: Scale, sent: F64?) -> Bool {
+  value = sent else return text is none
+  factor.is_float_product(text, value)
 }
