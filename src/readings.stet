@@ -19,6 +19,9 @@ pub data Readings { lines: Text = "", count: Size = 0, problems: List<Problem> =
 data Column { position: Size, key: Text, definition: read Definition? }
 
 pub fn of(decoded: Decoded, session: Session, received: Moment, fields: Dictionary) -> Readings {
+  claim never panics
+  claim terminates
+
   origin = origin_members(decoded.header, session, received)
   var readings = Readings {}
   for set in decoded.data_sets {
@@ -51,6 +54,7 @@ fn origin_members(header: Header, session: Session, received: Moment) -> Text {
 
 fn columns_of(record: Record, fields: Dictionary) -> List<Column> {
   from fields
+  claim every column in result { column.position < record.values.size }
 
   var columns = List<Column>(), times_seen = Map<Element, Int>()
   for position, value in record.values {
@@ -74,6 +78,8 @@ fn columns_of(record: Record, fields: Dictionary) -> List<Column> {
 
 // What can't be decoded goes under "raw", so that it's kept but can't pass for a measurement.
 fn Readings.add_values(edit self, record: Record, columns: [Column], export_time: u32) {
+  proved require every column in columns { column.position < record.values.size }
+
   var decoded = "", raw = ""
   for column in columns {
     bytes = record.values[column.position].bytes

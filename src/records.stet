@@ -9,7 +9,9 @@ pub data Value { element: Element, bytes: [u8] }
 pub data Record { values: List<Value> }
 
 // The padding is what's left at the end of the set, which is too short to be a record.
-pub data Contents { records: List<Record>, padding: [u8] }
+pub type Contents { pub readonly records: List<Record>, pub readonly padding: [u8] }
+  // All of a set's records have the same fields.
+  claim every record in @records { record.elements() == @records[0].elements() }
 
 // A record runs past the end of its set.
 pub data Overrun {}
@@ -27,6 +29,9 @@ pub fn split(template: Template, body: [u8]) -> Contents fails Overrun {
     invariant overruns(template, body) == overruns(template, input.rest)
     invariant records_in(template, body)
       == records.map(record => record.parts()) + records_in(template, input.rest)
+    invariant every record in records {
+      record.elements() == template.fields.map(field => field.element)
+    }
 
     records.push(read_record(template, edit input) catch _ { fail Overrun {} })
   }
@@ -42,6 +47,10 @@ fn read_record(template: Template, edit input: Cursor) -> Record {
       and result.parts() == record_at(template.fields, old input.rest)
   }
 
+  claim if succeeds {
+    result.elements() == template.fields.map(field => field.element)
+  }
+
   var values = List<Value>()
   for done, field in template.fields {
     invariant after_record(template.fields, old input.rest)
@@ -49,6 +58,8 @@ fn read_record(template: Template, edit input: Cursor) -> Record {
     invariant record_at(template.fields, old input.rest)
       == values.map(value => (value.element, value.bytes))
         + record_at(template.fields[done..], input.rest)
+    invariant values.map(value => value.element)
+      == template.fields[..done].map(earlier => earlier.element)
 
     values.push(Value { element: field.element, bytes: read_value(field.length, edit input) })
   }
@@ -131,3 +142,5 @@ pub spec fn records_in(template: Template, body: [u8]) -> [[(Element, [u8])]] {
 pub spec fn Record.parts(self) -> [(Element, [u8])] {
   @values.map(value => (value.element, value.bytes))
 }
+
+pub spec fn Record.elements(self) -> [Element] { @values.map(value => value.element) }
