@@ -16,6 +16,15 @@ import ./records { Overrun }
 import ./store { Store }
 import ./udp
 
+// The claims below cover all that's received and printed, and all that changes a template.
+claim never uses Stdout except [Collector.handle, cli.read]
+claim never uses Datagrams.receive except [udp.Receiver.next]
+claim never uses udp.Receiver.next except [Collector.collect_until]
+claim never uses Collector.handle except [Collector.collect_until]
+claim never uses decoder.decode except [Collector.handle]
+claim never uses Store.put except [decoder.decode]
+claim never uses Store.remove except [decoder.decode, Store.remove_expired]
+
 const report_interval = 1m
 
 type Lifetime = Duration where it > 0s, "has to be more than 0s"
@@ -44,6 +53,21 @@ fn Collector.serve(edit self, receiver: udp.Receiver) {
 }
 
 fn Collector.collect_until(edit self, receiver: udp.Receiver, deadline: MonotonicTime) {
+  // Each datagram is handled once, before the next is received.
+  claim before Collector.handle(_, session, bytes) {
+    last udp.Receiver.next returned some(datagram)
+      and datagram.session == session
+      and datagram.bytes == bytes
+  }
+
+  claim before Collector.handle {
+    Collector.handle.calls.size + 1
+      == udp.Receiver.next.calls.count(call => call.result is some(some(_)))
+  }
+
+  claim Collector.handle.calls.size
+    == udp.Receiver.next.calls.count(call => call.result is some(some(_)))
+
   // Yielding lets a shutdown be noticed even if there's always another datagram waiting.
   while tasks.yield_now() and Clock.monotonic() < deadline {
     datagram = tasks.limit_waits(deadline - Clock.monotonic(), () => receiver.next()) else continue
@@ -76,6 +100,16 @@ fn Collector.handle(edit self, session: udp.Session, datagram: [u8]) {
       @counts.has_added(old @counts, decoded.problems + written.problems)
     }
   }
+
+  // Its readings are printed once, unless the output fails.
+  claim before readings.of(decoded, sender, _, fields) {
+    (last decoder.decode returned latest and identical(latest, decoded))
+      and sender == session
+      and identical(fields, old @fields)
+  }
+
+  claim every readings.of returned written { fails or io.printed() == written.lines }
+  claim fails == io.write_stdout failed _
 
   @counts.add_datagram()
   decoded = decoder.decode(edit @templates, session, datagram, Clock.monotonic()) catch e {

@@ -28,6 +28,7 @@ pub fn of(decoded: Decoded, session: Session, received: Moment, fields: Dictiona
   claim result.lines
     == lines_of(sent, origin_members(decoded.header, session, received), fields, export_time)
   claim result.count == sent.sum(set => records_of(set).size)
+  claim if result.count == 0 { result.lines.is_empty() }
 
   origin = origin_members(decoded.header, session, received)
   var readings = Readings {}
