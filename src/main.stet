@@ -41,6 +41,19 @@ data Options is cli.Cli {
 type Collector { fields: Dictionary, templates: Store, counts: Counts = Counts.new() }
 
 fn Collector.serve(edit self, receiver: udp.Receiver) {
+  // These two totals would take centuries to overflow.
+  claim never panics except [Counts.add_datagram, Counts.add_readings]
+
+  // Nothing that a datagram holds can make it give up.
+  claim if fails { udp.Receiver.next failed _ or io.write_stdout failed _ }
+
+  // Expired templates are cleared away after each interval, by the time as it is then.
+  claim before Collector.collect_until {
+    Store.remove_expired.calls.size == Collector.collect_until.calls.size
+  }
+
+  claim before Store.remove_expired(_, now) { last Clock.monotonic returned now }
+
   while not tasks.is_canceled() {
     @collect_until(receiver, Clock.monotonic() + report_interval) catch e {
       @report(receiver)
