@@ -15,6 +15,50 @@ test "observation times are built in, and other standard elements can be added" 
   expect fields.get(Element { enterprise: 0, id: 138 })?.data_type == :unsigned64
 }
 
+test "each observation time has IANA's id, name and type" {
+  (id, name, data_type) = each(
+    (u16(322), "observationTimeSeconds", DataType.seconds),
+    (u16(323), "observationTimeMilliseconds", DataType.milliseconds),
+    (u16(324), "observationTimeMicroseconds", DataType.microseconds),
+    (u16(325), "observationTimeNanoseconds", DataType.nanoseconds),
+  )
+  expect parse(heading).get(Element { enterprise: 0, id })
+    == Definition { name, data_type, factor: scale.unscaled }
+}
+
+// These are written out again, so that a slip in DataType's table shows.
+const named_types: [(Str, DataType)] = [
+  ("unsigned8", :unsigned8),
+  ("unsigned16", :unsigned16),
+  ("unsigned32", :unsigned32),
+  ("unsigned64", :unsigned64),
+  ("signed8", :signed8),
+  ("signed16", :signed16),
+  ("signed32", :signed32),
+  ("signed64", :signed64),
+  ("float32", :float32),
+  ("float64", :float64),
+  ("boolean", :boolean),
+  ("string", :string),
+  ("octetArray", :octet_array),
+  ("macAddress", :mac_address),
+  ("ipv4Address", :ipv4_address),
+  ("ipv6Address", :ipv6_address),
+  ("dateTimeSeconds", :seconds),
+  ("dateTimeMilliseconds", :milliseconds),
+  ("dateTimeMicroseconds", :microseconds),
+  ("dateTimeNanoseconds", :nanoseconds),
+]
+
+test "each of the RFC's type names gives that type, and a number can have a scale" {
+  (label, data_type) = each(named_types)
+  is_number = label.contains("signed") or label.contains("float")
+  fields = parse("{heading}7,1,value,{label},{if is_number { "0.25" } else { "" }}\n")
+  factor = if is_number { try scale.parse("0.25") } else { scale.unscaled }
+  expect fields.get(Element { enterprise: 7, id: 1 })
+    == Definition { name: "value", data_type, factor }
+}
+
 test "a spreadsheet's file is read, with its own order, spaces and extra columns" {
   fields = parse("\u{feff}Name, Type, Scale, ID, Enterprise, Note\r\nµε, signed16, 2, 1, 7, a\r\n")
   expect fields.get(Element { enterprise: 7, id: 1 })?.name == "µε"

@@ -1,5 +1,6 @@
 // These tests run the real main on a simulated network and clock.
 import json
+import time
 import server/scenarios {
   Checkpoint, checkpoint, move_clock, run_command, send_sigterm, udp_connect_to, wait, write_bytes,
 }
@@ -66,6 +67,15 @@ test "loggers that send at the same time each get their own readings, in order" 
     values = values_since(since)
     expect values.filter(line => line.contains("strain")) == [`{"strain":3.5}`, `{"strain":4.5}`]
     expect values.filter(line => line.contains("heat")) == [`{"heat":0.7}`, `{"heat":0.9}`]
+  })
+}
+
+test "a reading has the time at which it was received" {
+  with_collector(() => {
+    wait(20s)
+    since = checkpoint()
+    _ = send("north", [strain_template, seven])
+    expect since.output().starts_with(`{"received":"` + time.format_ms(Moment.from_ms(since.at)))
   })
 }
 

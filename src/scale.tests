@@ -1,3 +1,5 @@
+import json
+
 fn factor(text: Str) -> Scale { parse(text) else panic("a test's scale is a number") }
 
 expect factor("0.1").times_integer(3) == "0.3"
@@ -39,4 +41,10 @@ type FifteenDigits = Int where 100_000_000_000_000 <= it <= 999_999_999_999_999
 test "a factor of 15 significant digits is read exactly" (digits: FifteenDigits, exponent: i8) {
   if digits % 10 == 0 { return }
   expect factor("{digits}e{exponent}") == Scale { digits, exponent: Int(exponent) }
+}
+
+test "a product is a number by JSON's rules" (value: Int, digits: i16, exponent: i8) {
+  if digits == 0 { return }
+  text = factor("{digits}e{exponent}").times_integer(i128(value))
+  expect json.parse(text).root().value() is :number(_)
 }

@@ -77,6 +77,11 @@ expect shown(:seconds, export_time.be_bytes()) == `"2027-01-06T00:00:00Z"`
 expect shown(:milliseconds, u64(1_799_193_600_250).be_bytes()) == `"2027-01-06T00:00:00.250Z"`
 expect shown(:milliseconds, [0xff; 8]) is none
 
+test "the last time that's written is at the end of the year 9999" {
+  expect shown(:milliseconds, u64(253_402_300_799_999).be_bytes()) == `"9999-12-31T23:59:59.999Z"`
+  expect shown(:milliseconds, u64(253_402_300_800_000).be_bytes()) is none
+}
+
 fn ntp(seconds: u32, fraction: u32) -> List<u8> {
   concat([seconds.be_bytes(), fraction.be_bytes()])
 }
@@ -89,6 +94,11 @@ test "a fraction of a second is rounded back to what the logger meant" {
   expect shown(:nanoseconds, ntp(ntp_export_time, 1 << 31)) == `"2027-01-06T00:00:00.500000000Z"`
   expect shown(:nanoseconds, ntp(ntp_export_time, 0xffff_ffff))
     == `"2027-01-06T00:00:01.000000000Z"`
+}
+
+test "the low 11 bits of a time in microseconds are ignored" {
+  fraction = each(u32(0x800), u32(0xfff))
+  expect shown(:microseconds, ntp(ntp_export_time, fraction)) == `"2027-01-06T00:00:00.000000Z"`
 }
 
 test "an NTP time carries on past 2036" {

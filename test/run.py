@@ -9,6 +9,7 @@ import struct
 import subprocess
 import sys
 import tempfile
+import threading
 import time
 
 PORT = int(os.environ["PORT"])
@@ -186,6 +187,34 @@ def test_a_shutdown_under_load_writes_whole_messages():
         lines, counts = collector.stop()
         assert 1 + len(lines) == counts["readings"] == (counts["datagrams"] - 1) * 10_000
         assert counts["lost"] > 0
+
+
+def test_a_shutdown_waits_for_a_slow_reader():
+    with Collector() as collector:
+        collector.send(STRAIN_TEMPLATE, set_of(256, bytes(10_000)))
+        collector.read()
+        collector.process.terminate()
+        time.sleep(3)  # longer than an ordinary write gets to finish
+        lines, counts = collector.finish(0)
+        assert 1 + len(lines) == counts["readings"] == 10_000
+
+
+def test_a_flood_that_gives_no_readings_does_not_block_a_shutdown():
+    # These take longer to handle than to send, so there's always another one waiting.
+    flood = message(set_of(2, b"".join(template(id, [(2, 1)]) for id in range(256, 5256))))
+    with Collector() as collector:
+        def keep_sending():
+            deadline = time.monotonic() + 10
+            while collector.process.poll() is None and time.monotonic() < deadline:
+                collector.logger.sendto(flood, ("127.0.0.1", PORT))
+
+        flooder = threading.Thread(target=keep_sending)
+        flooder.start()
+        time.sleep(0.5)
+        began = time.monotonic()
+        collector.stop()
+        flooder.join()
+        assert time.monotonic() - began < 5
 
 
 def test_a_closed_output_is_a_failure():
