@@ -147,11 +147,7 @@ fn Collector.handle(edit self, session: udp.Session, datagram: [u8]) {
 fn Collector.note_all(edit self, session: udp.Session, problems: [Problem]) {
   claim @counts.has_added(old @counts, problems)
 
-  for done, problem in problems {
-    invariant @counts.has_added(old @counts, problems[..done])
-
-    @note(session, problem)
-  }
+  for problem in problems { @note(session, problem) }
 }
 
 fn Collector.note(edit self, session: udp.Session, problem: Problem, detail: LogLine = "") {

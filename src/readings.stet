@@ -76,7 +76,7 @@ fn columns_of(record: Record, fields: Dictionary) -> List<Column> {
 
   var columns = List<Column>(), times_seen = Map<Element, Int>()
   for position, value in record.values {
-    invariant are_columns_of(columns, record.elements()[..position], fields)
+    // `times_seen` counts the fields before this one.
     invariant every other: Element {
       other == padding_octets
         or (times_seen.get(other) else 0) == record.elements()[..position].count_of(other)

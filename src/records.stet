@@ -58,8 +58,6 @@ fn read_record(template: Template, edit input: Cursor) -> Record {
     invariant record_at(template.fields, old input.rest)
       == values.map(value => (value.element, value.bytes))
         + record_at(template.fields[done..], input.rest)
-    invariant values.map(value => value.element)
-      == template.fields[..done].map(earlier => earlier.element)
 
     values.push(Value { element: field.element, bytes: read_value(field.length, edit input) })
   }

@@ -44,12 +44,10 @@ fn decimal_text(digits: ProductDigits, exponent: ProductExponent) -> Text {
   claim stands_for(result, digits, exponent)
 
   if digits == 0 { return "0" }
-  if exponent.abs() > max_plain_exponent {
-    proof exponent_reads_back(digits, exponent)
-    return "{digits}e{exponent}"
-  }
+  if exponent.abs() > max_plain_exponent { return "{digits}e{exponent}" }
 
   if exponent >= 0 {
+    // Each zero multiplies the number by ten.
     proof zeros_read_back(digits, exponent)
     prove "0".repeat(exponent) == repeated_byte('0', exponent)
     return "{digits}{"0".repeat(exponent)}"
@@ -58,6 +56,8 @@ fn decimal_text(digits: ProductDigits, exponent: ProductExponent) -> Text {
   places = -exponent
   padded = "{digits.abs()}".pad_start(places + 1, '0')
   sign = if digits < 0 { "-" } else { "" }
+
+  // `pad_start` counts characters and not bytes, and its zeros don't change the number.
   proof each_digit_is_a_char(decimal(max(digits, -digits)))
   proof point_reads_back(digits, places, padded)
   "{sign}{padded.first_bytes(padded.size - places)}.{padded.last_bytes(places)}"
@@ -93,13 +93,6 @@ spec fn number_in(text: [u8]) -> (Int, Int)? {
   }
 }
 
-proof fn exponent_reads_back(digits: Int, exponent: Int) {
-  claim number_in(signed_decimal(digits) + "e" + signed_decimal(exponent)) == (digits, exponent)
-
-  int_reads_back(digits, 0)
-  int_reads_back(exponent, 0)
-}
-
 proof fn zeros_multiply(front: [u8], count: Int) {
   require count >= 0
   claim value_of_digits(front + repeated_byte('0', count), 10)
@@ -114,7 +107,6 @@ proof fn zeros_read_back(digits: Int, count: Int) {
     == (digits * Int(10).power(count), 0)
 
   size = max(digits, -digits)
-  decimal_back(size)
   zeros_multiply(decimal(size), count)
 }
 
