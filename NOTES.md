@@ -15,6 +15,7 @@
 
 ## Other rules
 - A template's age runs on the steady clock, from when the collector read it. It has expired once its age equals the lifetime.
+- The same link-local IPv6 address on two interfaces is two senders, though they share one address's room for templates. Any source address is accepted, even `[::]:0`.
 - Data that arrives before its template isn't held for later.
 - Withdrawals are ignored, as RFC 7011 (8.4) says for UDP.
 - An options template isn't used, but it ends any template with the same id. Its data counts as having no template.
