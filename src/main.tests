@@ -70,6 +70,14 @@ test "loggers that send at the same time each get their own readings, in order" 
   })
 }
 
+test "a replacement takes over even if a record in its message overruns" {
+  with_collector(() => {
+    _ = send("north", [strain_template, template_set(257, [vendor_field(9, variable)])])
+    expect send("north", [heat_template, set_of(257, [9, 1])]).is_empty()
+    expect send("north", [seven]) == [`{"heat":0.7}`]
+  })
+}
+
 test "a reading has the time at which it was received" {
   with_collector(() => {
     wait(20s)
