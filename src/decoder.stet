@@ -25,8 +25,16 @@ pub fn decode(edit store: Store, session: Session, datagram: [u8], now: Monotoni
     key.scope.session == session or store.entries.get(key) == (old store).entries.get(key)
   }
 
-  claim if fails { identical(store, old store) }
+  claim if fails Malformed(_) { identical(store, old store) }
   claim store.lifetime == (old store).lifetime
+
+  // Whatever becomes of a message's data, no template that it replaces is left in use.
+  claim if message.parse(datagram) returns parsed {
+    scope = Scope { session, domain: parsed.header.domain }
+    every key: TemplateKey {
+      is_up_to_date(store, old store, key, scope, parsed.items, now)
+    }
+  }
 
   // The claims of `message.parse` say when it fails, and how `parsed` follows from the bytes.
   claim if message.parse(datagram) returns parsed {
@@ -38,9 +46,6 @@ pub fn decode(edit store: Store, session: Session, datagram: [u8], now: Monotoni
         and result.header == parsed.header
         and result.data_sets.map(set => set.parts())
           == expected_sets(old store, scope, parsed.items, now)
-        and (every key: TemplateKey {
-          is_up_to_date(store, old store, key, scope, parsed.items, now)
-        })
         and (result.problems.has(:over_quota) or has_all(store, scope, parsed.items))
     }
   } else {

@@ -70,17 +70,19 @@ fn model_values(layout: Layout, body: [Byte]) -> Values? {
 
 fn model_step(edit history: List<Announcement>, step: Step, minute: Int) -> Outcome {
   source = step.source
-  var draft = history, sets = List<Values?>()
+  var sets = List<Values?>(), has_overrun = false
   for part in step.parts {
     match part {
-      :define(id, layout) => draft.push(Announcement { source, id, layout, minute })
-      :options(id) => draft.push(Announcement { source, id, layout: none, minute })
+      :define(id, layout) => history.push(Announcement { source, id, layout, minute })
+      :options(id) => history.push(Announcement { source, id, layout: none, minute })
       :withdraw(_) => {}
       :data(id, body) => {
-        if draft.last_where(past => past.source == source and past.id == id) is some(latest)
+        if history.last_where(past => past.source == source and past.id == id) is some(latest)
             and minute < latest.minute + lifetime_minutes
             and latest.layout is some(layout) {
-          sets.push(model_values(layout, body) else return :discarded)
+          values = model_values(layout, body)
+          if values is none { has_overrun = true }
+          sets.push(values)
         } else {
           sets.push(none)
         }
@@ -88,8 +90,7 @@ fn model_step(edit history: List<Announcement>, step: Step, minute: Int) -> Outc
     }
   }
 
-  history = draft
-  :taken(sets)
+  if has_overrun { :discarded } else { :taken(sets) }
 }
 
 fn real_step(edit templates: Store, step: Step, now: MonotonicTime) -> Outcome {
