@@ -12,10 +12,10 @@ pub data DataSet { id: TemplateId, contents: Contents? }
 
 pub data Decoded { header: Header, data_sets: List<DataSet>, problems: List<Problem> }
 
-// A message is taken whole or not at all (RFC 7011, section 9.1), so the store isn't touched until
-// all of its data has been decoded.
+// An overrun discards all of a message's data (RFC 7011, section 9.1). Its templates still take
+// over, or the logger's later data would be decoded with the ones that they replace.
 pub fn decode(edit store: Store, session: Session, datagram: [u8], now: MonotonicTime) -> Decoded
-    fails Malformed | Overrun {
+    fails Malformed {
   from datagram
 
   // Whatever a datagram holds, it can't stop the collector or touch another session's templates.
@@ -25,7 +25,7 @@ pub fn decode(edit store: Store, session: Session, datagram: [u8], now: Monotoni
     key.scope.session == session or store.entries.get(key) == (old store).entries.get(key)
   }
 
-  claim if fails Malformed(_) { identical(store, old store) }
+  claim if fails { identical(store, old store) }
   claim store.lifetime == (old store).lifetime
 
   // Whatever becomes of a message's data, no template that it replaces is left in use.
@@ -39,17 +39,18 @@ pub fn decode(edit store: Store, session: Session, datagram: [u8], now: Monotoni
   // The claims of `message.parse` say when it fails, and how `parsed` follows from the bytes.
   claim if message.parse(datagram) returns parsed {
     scope = Scope { session, domain: parsed.header.domain }
-    if has_overrun(old store, scope, parsed.items, now) {
-      fails Overrun
-    } else {
-      succeeds
-        and result.header == parsed.header
-        and result.data_sets.map(set => set.parts())
-          == expected_sets(old store, scope, parsed.items, now)
-        and (result.problems.has(:over_quota) or has_all(store, scope, parsed.items))
-    }
+    succeeds
+      and result.header == parsed.header
+      and (result.problems.has(:over_quota) or has_all(store, scope, parsed.items))
+      and if has_overrun(old store, scope, parsed.items, now) {
+        result.problems.count_of(:overrun) == 1 and result.data_sets.is_empty()
+      } else {
+        result.problems.count_of(:overrun) == 0
+          and result.data_sets.map(set => set.parts())
+            == expected_sets(old store, scope, parsed.items, now)
+      }
   } else {
-    fails Malformed
+    fails
   }
 
   // Each data set that had no live template is reported, once.
@@ -59,9 +60,14 @@ pub fn decode(edit store: Store, session: Session, datagram: [u8], now: Monotoni
 
   parsed = message.parse(datagram)
   scope = Scope { session, domain: parsed.header.domain }
-  data_sets = decode_data(store, scope, parsed.items, now)
-  var problems = take_templates(edit store, scope, parsed.items, now)
-  problems.append(data_sets.filter_map(set => set.problem()))
+  var problems = List<Problem>()
+  data_sets = decode_data(store, scope, parsed.items, now) catch Overrun(_) {
+    problems.push(:overrun)
+    []
+  }
+
+  problems.append(take_templates(edit store, scope, parsed.items, now))
+  problems.append(problems_in(data_sets))
   Decoded { header: parsed.header, data_sets, problems }
 }
 
@@ -99,6 +105,13 @@ fn decode_set(id: TemplateId, current: Frozen<Template>?, body: [u8]) -> DataSet
   DataSet { id, contents: records.split(template.value, body) }
 }
 
+fn problems_in(data_sets: [DataSet]) -> List<Problem> {
+  claim result.count_of(:no_template) == data_sets.count(set => set.contents is none)
+  claim result.count_of(:overrun) == 0
+
+  data_sets.filter_map(set => set.problem())
+}
+
 fn DataSet.problem(self) -> Problem? {
   contents = @contents else return :no_template
   if contents.padding.any(byte => byte != 0) { :nonzero_padding } else { none }
@@ -113,7 +126,7 @@ fn take_templates(
 ) -> List<Problem> {
   claim every key: TemplateKey { is_up_to_date(store, old store, key, scope, items, now) }
   claim result.has(:over_quota) or has_all(store, scope, items)
-  claim result.count_of(:no_template) == 0
+  claim result.count_of(:no_template) == 0 and result.count_of(:overrun) == 0
 
   var problems = List<Problem>()
   for done, item in items {

@@ -100,11 +100,18 @@ test "a record that was cut short is counted, and padding isn't" {
   expect bench.send([set_of(256, [1, 2, 3])]) == ["1=[1, 2]", "nonzero_padding"]
 }
 
-test "an overrun discards the whole message, with its templates" {
+test "an overrun discards all of its message's data, and none of its templates" {
   var bench = Bench.new()
   _ = bench.send([template_for(1), template_set(257, [vendor_field(5, variable)])])
-  expect bench.send([seven, template_for(2), set_of(257, [2, 1]), seven]) fails Overrun {}
-  expect bench.send([seven]) == ["1=[7]"]
+  expect bench.send([seven, template_for(2), set_of(257, [2, 1]), seven]) == ["overrun"]
+  expect bench.send([seven]) == ["2=[7]"]
+}
+
+test "a replacement gets through after data that overruns with the old template" {
+  var bench = Bench.new()
+  _ = bench.send([template_set(256, [vendor_field(5, variable)])])
+  expect bench.send([seven, template_for(2)]) == ["overrun"]
+  expect bench.send([seven, template_for(2)]) == ["2=[7]"]
 }
 
 test "a template with no room is counted, and only decodes its own message" {

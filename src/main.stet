@@ -9,10 +9,8 @@ import server/config
 import ./counts { Counts }
 import ./decoder
 import ./dictionary { Dictionary }
-import ./message { Malformed }
 import ./problem { Problem }
 import ./readings
-import ./records { Overrun }
 import ./store { Store }
 import ./udp
 
@@ -98,12 +96,9 @@ fn Collector.handle(edit self, session: udp.Session, datagram: [u8]) {
       and last Clock.monotonic returned now
   }
 
-  // A message that's discarded is counted, and prints nothing.
-  claim every decoder.decode failed why {
-    io.printed() == "" and match why {
-      Malformed(_) => @counts.has_added(old @counts, [:malformed])
-      Overrun(_) => @counts.has_added(old @counts, [:overrun])
-    }
+  // A malformed message is counted, and prints nothing.
+  claim every decoder.decode failed _ {
+    io.printed() == "" and @counts.has_added(old @counts, [:malformed])
   }
 
   // Any other has each of its problems counted.
@@ -125,12 +120,8 @@ fn Collector.handle(edit self, session: udp.Session, datagram: [u8]) {
   claim fails == io.write_stdout failed _
 
   @counts.add_datagram()
-  decoded = decoder.decode(edit @templates, session, datagram, Clock.monotonic()) catch e {
-    match e {
-      Malformed(why) => @note(session, :malformed, ": {why.reason}")
-      Overrun(_) => @note(session, :overrun)
-    }
-
+  decoded = decoder.decode(edit @templates, session, datagram, Clock.monotonic()) catch why {
+    @note(session, :malformed, ": {why.reason}")
     return
   }
 

@@ -96,7 +96,12 @@ fn model_step(edit history: List<Announcement>, step: Step, minute: Int) -> Outc
 fn real_step(edit templates: Store, step: Step, now: MonotonicTime) -> Outcome {
   datagram = message_of(step.parts.map(encode), step.source.domain)
   session = session_of(step.source.exporter, step.source.collector)
-  decoded = decoder.decode(edit templates, session, datagram, now) catch _ { return :discarded }
+  decoded = decoder.decode(edit templates, session, datagram, now)
+  if decoded.problems.has(:overrun) {
+    expect decoded.data_sets.is_empty()
+    return :discarded
+  }
+
   :taken(decoded.data_sets.map(set => set.contents.map(contents => {
     contents.records.flat_map(record => record.values.map(value => copy value.bytes))
   })))

@@ -2,7 +2,7 @@
 
 pub table Problem   | description: Literal {
   malformed         | "discarded a malformed message"
-  overrun           | "discarded a message in which a record overruns its set"
+  overrun           | "discarded a message's data, as a record overruns its set"
   no_template       | "dropped a data set that has no live template"
   nonzero_padding   | "dropped the end of a data set, which is too short for a record and isn't zeros"
   unusable_template | "skipped an options template, or one whose records would be empty"
