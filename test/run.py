@@ -1,8 +1,9 @@
 #!/usr/bin/env python3
 """Runs the built collector, for what a simulation can't show: real addresses, the largest
-datagrams, a slow or absent reader, and a shutdown under load."""
+datagrams, a slow or absent reader, a restart on the same file, and a shutdown under load."""
 import json
 import os
+import resource
 import signal
 import socket
 import struct
@@ -35,10 +36,10 @@ def message(*sets, domain=1):
 
 
 class Collector:
-    def __init__(self, host="127.0.0.1"):
+    def __init__(self, host="127.0.0.1", output=subprocess.PIPE):
         self.process = subprocess.Popen(
             [os.environ["PROGRAM"], "--listen", f"{host}:{PORT}", "--fields", fields_file.name],
-            stdout=subprocess.PIPE, stderr=subprocess.PIPE, text=True)
+            stdout=output, stderr=subprocess.PIPE, text=True)
         self.logger = socket.socket(socket.AF_INET, socket.SOCK_DGRAM)
 
     def __enter__(self):
@@ -57,7 +58,8 @@ class Collector:
 
     def finish(self, exit_code):
         """Waits for the end, and returns the unread lines and the last counts."""
-        lines = self.process.stdout.readlines() if not self.process.stdout.closed else []
+        pipe = self.process.stdout
+        lines = pipe.readlines() if pipe and not pipe.closed else []
         log = self.process.stderr.readlines()
         assert self.process.wait() == exit_code, log
         reports = [line for line in log if line.startswith("counts ")]
@@ -222,6 +224,31 @@ def test_a_closed_output_is_a_failure():
         collector.process.stdout.close()
         collector.send(STRAIN_TEMPLATE, set_of(256, b"\x01"))
         assert collector.finish(1)[1]["readings"] == 0
+
+
+def add_one_reading(output):
+    """Runs the collector for one reading, as with `>> output`, and returns the whole file."""
+    with Collector(output=output) as collector:
+        collector.send(STRAIN_TEMPLATE, set_of(256, b"\x07"))
+        while True:
+            output.seek(0)
+            written = output.read()
+            if written.endswith(b"0.07}}\n"):
+                assert collector.stop()[1]["readings"] == 1
+                return written
+            time.sleep(0.001)
+
+
+def test_a_restart_after_a_full_disk_writes_whole_lines():
+    with tempfile.TemporaryFile("a+b", buffering=0, dir=".") as output:
+        with Collector(output=output) as collector:
+            # A limit on the file's size stands in for a full disk.
+            resource.prlimit(collector.process.pid, resource.RLIMIT_FSIZE, (300, 300))
+            collector.send(STRAIN_TEMPLATE, set_of(256, b"\x01\x02"))
+            collector.finish(1)
+        whole, *cut, added = add_one_reading(output).splitlines()
+        assert json.loads(added)["values"] == {"microstrain": 0.07}
+        assert json.loads(whole)["values"] == {"microstrain": 0.01} and len(cut) == 1
 
 
 # A reading that never comes would otherwise be waited for without end.
