@@ -251,6 +251,16 @@ def test_a_restart_after_a_full_disk_writes_whole_lines():
         assert json.loads(whole)["values"] == {"microstrain": 0.01} and len(cut) == 1
 
 
+def test_wherever_a_run_ended_the_next_keeps_its_bytes_and_starts_a_line():
+    earlier = b'{"values":{"gauge":"\xc2\xb5"}}\n' * 2
+    for size in range(len(earlier) + 1):
+        with tempfile.TemporaryFile("a+b", buffering=0, dir=".") as output:
+            output.write(earlier[:size])
+            *kept, added = add_one_reading(output).splitlines()
+            assert kept == earlier[:size].splitlines(), f"cut after {size} bytes"
+            assert json.loads(added)["values"] == {"microstrain": 0.07}
+
+
 # A reading that never comes would otherwise be waited for without end.
 signal.signal(signal.SIGALRM, lambda *_: sys.exit("timed out"))
 signal.alarm(120)
