@@ -9,13 +9,14 @@ import server/config
 import ./counts { Counts }
 import ./decoder
 import ./dictionary { Dictionary }
+import ./output
 import ./problem { Problem }
 import ./readings
 import ./store { Store }
 import ./udp
 
 // The claims below cover all that's received and printed, and all that changes a template.
-claim never uses Stdout except [Collector.handle, cli.read]
+claim never uses Stdout except [Collector.handle, output.end_cut_line, cli.read]
 claim never uses Datagrams.receive except [udp.Receiver.next]
 claim never uses udp.Receiver.next except [Collector.collect_until]
 claim never uses Collector.handle except [Collector.collect_until]
@@ -166,6 +167,7 @@ fn main() {
 
   _serving = serving.begin()
   receiver = udp.listen(options.listen)
+  output.end_cut_line()
   Log.line("listening on {receiver.local}")
   tasks.cancel_when(() => collector.serve(receiver), () => { _ = Signal.wait_for_term() })
 }
