@@ -37,11 +37,14 @@ pub type Store {
   claim every _, share in @used_by { 0 < share <= @quota.per_address }
 
 spec fn cost_of(entries: Map<TemplateKey, Entry>, address: Addr) -> Int {
-  entries.entry_list().sum(kept => if kept.key.sender() == address { kept.value.cost() } else { 0 })
+  entries.entry_list().sum(kept => {
+    if kept.key.scope.session.exporter.address == address { kept.value.cost() } else { 0 }
+  })
 }
 
 pub fn Store.new(lifetime: Duration, quota: Quota = Quota {}) -> Store {
   proved require is_within_limits(quota)
+  claim result.lifetime == lifetime and result.entries.is_empty()
 
   Store { lifetime, quota }
 }

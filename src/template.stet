@@ -18,6 +18,9 @@ pub type Template { pub readonly fields: List<Field>, pub readonly min_record_si
 
 // The shortest variable-length value is just the byte that says its length is 0.
 pub fn Field.min_size(self) -> FixedSize {
+  // If this were any less, padding could be taken for a record that overruns.
+  claim if @length is :fixed(size) { result == size }
+
   match @length {
     :fixed(size) => size
     :variable => 1
