@@ -13,7 +13,7 @@
 2. Data is decoded with the template that was announced last before it in a well-formed message, even within one message. A template that has been replaced is never used again.
 3. A template that isn't refreshed within its lifetime decodes nothing. Sending data doesn't refresh it.
 4. Data with no live template, or with lengths that overrun its set, is counted and never becomes a reading.
-5. Every record of a well-formed message with no overrun is written once if it has a live template, in the order it arrived, and each number in it is what the logger sent times the engineers' scale factor.
+5. Unless its message is malformed or has an overrun, every other record is written once, in the order it arrived, and each number in it is what the logger sent times the engineers' scale factor.
 6. No datagram can crash the collector, hang it or use up its memory.
 
 ## Other rules
