@@ -1,22 +1,26 @@
 # Notes
 
 ## Open questions
-1. **How much is dropped when a length overruns its set?** SPEC.md says that such data never becomes a reading, and RFC 7011 (9.1) says to discard the whole message. We drop all of that message's records, even those in other sets. But we keep its templates, against the RFC, since SPEC.md says that a replacement takes over immediately.
-2. **Are a few bytes at the end of a data set padding, or a record that was cut short?** If they're fewer than the smallest record, the RFC calls them padding, even if they aren't zeros. We keep the whole records before them, and count the set if they aren't zeros. If a logger pads with as many zeros as a record takes, which the RFC forbids, they become a reading of 0.
-3. **Which template is current if datagrams are lost or reordered?** We take the one that arrived last, whatever its export time, since a logger's clock may be reset. So a logger that changes a layout should give it a new template number. If it reuses the number, and the replacement is lost or overtakes older data, that data is decoded with the wrong layout. So it is if a late copy of the old template arrives, or if the replacement is in a malformed message, which counts as lost. Ending a session's templates at each malformed message would prevent that last case, but would drop its data until they're sent again.
-4. **Should a datagram be timed from its arrival, if the output's reader stalls?** We time it from when it's read. So after a stall its `received` is late, data that arrived in time may find its template expired, and a template that waited lasts longer. The system's own timestamps would avoid that, but they move when the date is set.
-5. **Should a shutdown decode the datagrams that are still waiting?** We drop them, and no total counts them. Decoding them would make a shutdown slower.
-6. **Can everyone who reaches the port be trusted?** We suppose so. Sixteen addresses, which may be forged, can fill the room for templates, and then a new logger's are refused. A list of allowed loggers would narrow that.
+1. **Is a message late if it overlaps a part of a hole that's already filled?** We say so: a hole keeps its whole range until it closes, however much of it is filled. So records that a logger sends again with a new export time are written twice, with no `reset` if they lie in an open hole.
+2. **What should give way if the log's reader stalls?** Waiting for it would delay readings (rule 8), and keeping every line would use up memory (rule 6). So once it's 1 MB behind, lines are dropped as they always were, even `gap` lines, and a later line says how many. `missing` still counts those gaps. A log that goes to a file never falls behind.
 
 ## Rules that must always hold
 1. One logger's templates never decode, replace or refresh another's. A template belongs to its sending address and port, its receiving address and port, and its observation domain.
-2. Data is decoded with the template that was announced last before it in a well-formed message, even within one message. A template that has been replaced is never used again.
+2. Data is decoded with the template that was announced last before it in a well-formed message, even within one message. A copy announces nothing. A template that has been replaced is never used again.
 3. A template that isn't refreshed within its lifetime decodes nothing. Sending data doesn't refresh it.
 4. Data with no live template, or with lengths that overrun its set, is counted and never becomes a reading.
-5. Unless its message is malformed or has an overrun, every other record is written once, in the order it arrived, and each number in it is what the logger sent times the engineers' scale factor.
+5. Unless its message is malformed, has an overrun or is a copy, every other record is written once, in the order it arrived, and each number in it is what the logger sent times the engineers' scale factor.
 6. No datagram can crash the collector, hang it or use up its memory.
+7. Unless a stream has untracked datagrams, each number that it passes between resets is either covered by a message that was written or, once its hole closes, in exactly one gap. It's never both.
+8. Only a copy is withheld. Nothing about numbers, silence or room delays or drops a reading.
+9. Room aside, one stream never changes another's copies, gaps or silence.
 
 ## Other rules
+- An overrun drops all of its message's records, even those in other sets, as RFC 7011 (9.1) says. But the message's templates still take over.
+- Bytes at the end of a data set that are fewer than the smallest record are padding, and the set is counted if they aren't zeros. Zero padding as long as a record, which the RFC forbids, becomes a reading of 0.
+- The current template is the one that arrived last, whatever its export time. A replacement in a malformed message counts as lost.
+- A datagram is timed from when it's read, and not from when it arrived. So after the output's reader stalls, its `received` is late, data that arrived in time may find its template expired or its hole closed, and a template that waited lasts longer.
+- Everyone who reaches the port is trusted. Sixteen addresses, which may be forged, can fill the room for templates, and four the room for streams or for recent datagrams.
 - A template's age runs on the steady clock, from when the collector read it. It has expired once its age equals the lifetime.
 - The same link-local IPv6 address on two interfaces is two senders, though they share one address's room for templates, and their readings don't say which interface it was. Any source address is accepted, even `[::]:0`.
 - Data that arrives before its template isn't held for later.
@@ -24,13 +28,20 @@
 - An options template isn't used, but it ends any template with the same id. Its data counts as having no template.
 - Templates may take 256 MiB in all, and 16 MiB for one sending address, at 512 bytes each and 32 for each field. That's about 25,000 small ones for an address. Expired ones give up their room within a minute.
 - A template with no room decodes only the rest of its own message, and still ends the one that it replaces.
-- A datagram holds exactly one message. Sequence numbers are passed on, but aren't used to find gaps or duplicates.
+- A datagram holds exactly one message. A malformed one belongs to no stream. One with an overrun is well-formed, so it can be a stream's first.
+- The window and `--silent-after` run on the steady clock, from when a message's readings have been written. The window has passed once that much time has, and a copy doesn't start it again.
+- Datagrams have the same bytes if they have the same SHA-256.
+- If the numbers wrap all the way round within the window, a late message fills the newest hole that it lies in.
+- Any well-formed datagram, even a copy, keeps its stream from being forgotten. A forgotten stream's own totals start again from 0, and `counts` keeps what it added.
+- An untracked datagram of a stream that's followed still adds to its `readings` and ends its silence. It only counts for the stream's numbers if it starts at the expected one.
+- Holes also close when the collector stops because its socket or its output failed. A message whose readings couldn't be written covers nothing.
+- A total other than `datagrams` and the `readings` in `counts` stops at 2^63 - 1.
 - Fields of length 0, and IANA's paddingOctets, are left out of readings.
 - An integer may be sent in fewer bytes than its type has, and a float64 in four. Any other wrong size, a NaN, an infinity, a boolean other than 1 or 2, text that isn't UTF-8 and a time after the year 9999 are written raw. The rest of the record is still decoded.
 - Zero bytes at the end of a string are removed.
 - Scaling is exact in decimal, for a factor of up to 15 significant digits. A longer one is rounded to the nearest 64-bit float. A float that a logger sent is taken as the shortest decimal that stands for it.
 - A time in microseconds or nanoseconds is taken to be within 68 years of the message's export time, so it carries on past 2036.
 - In the fields file, each name and each enterprise and id appears once, a name has no `/` or `#`, and a scale isn't 0. Extra columns are ignored, but no two columns may have the same name. It's only read at startup.
-- If the output's reader is slow, the collector waits for it, and datagrams that overflow the system's buffer count as `lost`. Counts aren't logged during that wait.
-- A shutdown finishes the message in hand, and drops those still waiting. If the reader doesn't take that message within about 7 seconds, the last line may be cut short, and the exit code is 1.
+- If the output's reader is slow, the collector waits for it, and datagrams that overflow the system's buffer count as `lost`. Nothing is logged during that wait.
+- A shutdown finishes the message in hand, and drops those still waiting, which no total counts. If the reader doesn't take that message within about 7 seconds, the last line may be cut short, and the exit code is 1.
 - If the output is a file whose last line was cut short, as by a full disk, the collector ends that line as it starts, and leaves it there. If it can't read the file, it logs that and carries on.
