@@ -5,6 +5,7 @@ import ./problem { Problem }
 pub type Counts {
   datagrams: Int = 0,
   readings: Int = 0,
+  duplicate: Int = 0,
   problems: Map<Problem, Int> = Map(),
   seen_since_report: Set<Problem> = Set(),
 }
@@ -24,6 +25,8 @@ pub fn Counts.add_datagram(edit self) { @datagrams += 1 }
 
 pub fn Counts.add_readings(edit self, count: Size) { @readings += count }
 
+pub fn Counts.add_duplicate(edit self) { @duplicate = @duplicate.saturating_add(1) }
+
 // Returns true for the first problem of its kind since the last report. Only that one is logged, so
 // a faulty logger can't flood the log.
 pub fn Counts.add_problem(edit self, problem: Problem) -> Bool {
@@ -42,5 +45,5 @@ pub fn Counts.report(edit self, lost: Int?) -> Text {
     json.object().put("datagrams", @datagrams).put("lost", lost).put("readings", @readings)
   for problem in Problem.all { totals = totals.put(problem.name, @total(problem)) }
 
-  totals.finish()
+  totals.put("duplicate", @duplicate).finish()
 }

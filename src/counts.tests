@@ -15,6 +15,7 @@ test "the report has each total under the name that README.md gives it" {
   var counts = Counts {}
   for _ in 0..20 { counts.add_datagram() }
   counts.add_readings(30)
+  for _ in 0..12 { counts.add_duplicate() }
   for position, problem in Problem.all {
     for _ in 0..=position { _ = counts.add_problem(problem) }
   }
@@ -22,5 +23,5 @@ test "the report has each total under the name that README.md gives it" {
   expect counts.report(40)
     == `{"datagrams":20,"lost":40,"readings":30,"malformed":1,"overrun":2,"no_template":3,`
       + `"nonzero_padding":4,"unusable_template":5,"over_quota":6,"withdrawal":7,`
-      + `"reserved_set":8,"unknown_field":9,"bad_value":10}`
+      + `"reserved_set":8,"unknown_field":9,"bad_value":10,"untracked":11,"duplicate":12}`
 }

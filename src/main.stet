@@ -6,6 +6,7 @@ import serving
 import system
 import tasks
 import server/config
+import ./copies { Copies, Fingerprint, Original }
 import ./counts { Counts }
 import ./decoder
 import ./dictionary { Dictionary }
@@ -25,8 +26,10 @@ claim never uses Store.put except [decoder.decode]
 claim never uses Store.remove except [decoder.decode, Store.remove_expired]
 
 const report_interval = 1m
+const sweep_interval = 250ms
 
 type Lifetime = Duration where it > 0s, "has to be more than 0s"
+type Window = Duration where 0s < it <= 1m, "has to be more than 0s, and at most 1m"
 
 // Collects bridge strain records that are sent as IPFIX over UDP, and prints each as a line of
 // JSON.
@@ -34,10 +37,17 @@ data Options is cli.Cli {
   listen: net.Address,  // where loggers send their messages, such as 0.0.0.0:4739
   fields: cli.File,  // a CSV file with the columns enterprise, id, name, type and scale
   template_lifetime: Lifetime = 30m,  // how long a template lasts unless it's sent again
+  reorder_window: Window = 10s,  // how long to wait for a late message, and to watch for a copy
 }
 
 // One task owns all of this, and handles datagrams in the order that they arrive.
-type Collector { fields: Dictionary, templates: Store, counts: Counts = Counts.new() }
+type Collector {
+  fields: Dictionary,
+  templates: Store,
+  copies: Copies,
+  counts: Counts = Counts.new(),
+  next_sweep: MonotonicTime = MonotonicTime.distant_past(),
+}
 
 fn Collector.serve(edit self, receiver: udp.Receiver) {
   // These two totals would take centuries to overflow.
@@ -82,9 +92,20 @@ fn Collector.collect_until(edit self, receiver: udp.Receiver, deadline: Monotoni
 
   // Yielding lets a shutdown be noticed even if there's always another datagram waiting.
   while tasks.yield_now() and Clock.monotonic() < deadline {
-    datagram = tasks.limit_waits(deadline - Clock.monotonic(), () => receiver.next()) else continue
+    wait = min(deadline, @keep_up(Clock.monotonic())) - Clock.monotonic()
+    datagram = tasks.limit_waits(wait, () => receiver.next()) else continue
     @handle(datagram.session, datagram.bytes)
   }
+}
+
+// Does what's due whether or not datagrams arrive, and returns when more will be.
+fn Collector.keep_up(edit self, now: MonotonicTime) -> MonotonicTime {
+  if now >= @next_sweep {
+    @copies.remove_expired(now)
+    @next_sweep = now + sweep_interval
+  }
+
+  @next_sweep
 }
 
 fn Collector.handle(edit self, session: udp.Session, datagram: [u8]) {
@@ -121,6 +142,12 @@ fn Collector.handle(edit self, session: udp.Session, datagram: [u8]) {
   claim fails == io.write_stdout failed _
 
   @counts.add_datagram()
+  fingerprint = Fingerprint.of(session, datagram)
+  if @copies.original_of(fingerprint, Clock.monotonic()) is not none {
+    @counts.add_duplicate()
+    return
+  }
+
   decoded = decoder.decode(edit @templates, session, datagram, Clock.monotonic()) catch why {
     @note(session, :malformed, ": {why.reason}")
     return
@@ -134,6 +161,8 @@ fn Collector.handle(edit self, session: udp.Session, datagram: [u8]) {
   // finishes the message in hand during a shutdown.
   as_cleanup(() => io.write_stdout(written.lines))
   @counts.add_readings(written.count)
+  original = Original { domain: decoded.header.domain, written_at: Clock.monotonic() }
+  if not @copies.remember(fingerprint, original) { @note(session, :untracked) }
 }
 
 fn Collector.note_all(edit self, session: udp.Session, problems: [Problem]) {
@@ -163,6 +192,7 @@ fn main() {
   var collector = Collector {
     fields: load_fields(options.fields.path()),
     templates: Store.new(options.template_lifetime),
+    copies: Copies.new(options.reorder_window),
   }
 
   _serving = serving.begin()

@@ -29,10 +29,11 @@ fn values_since(since: Checkpoint) -> List<Text> {
   since.output().lines().map(line => json.parse(line).at("values").json())
 }
 
-// Sends a message, and returns the values of the readings that it gave.
+// Sends a message, and returns the values of the readings that it gave. It's numbered by the clock,
+// so that it's never a copy.
 fn send(logger: Str, sets: [List<u8>], domain: u32 = 1) -> List<Text> {
   since = checkpoint()
-  send_bytes(logger, message_of(sets, domain))
+  send_bytes(logger, message_of(sets, domain, sequence: u32.wrap(since.at)))
   values_since(since)
 }
 
@@ -177,11 +178,49 @@ test "what's dropped is counted each minute and at the end, and never becomes a 
   })
 }
 
+test "a copy is only counted, until the window has passed since its original" {
+  (options, window) = each(("", 10s), ("--reorder-window 1m", 1m))
+  with_collector(options.words().list(), () => {
+    since = checkpoint()
+    original = message_of([strain_template, seven, set_of(300, [1])])
+    send_bytes("north", original)
+    wait(window - 500ms)
+    send_bytes("north", original)
+    expect values_since(since).size == 1
+    wait(500ms)
+    send_bytes("north", original)
+    send_sigterm()
+    for (name, count) in [("datagrams", 3), ("readings", 2), ("no_template", 2), ("duplicate", 1)] {
+      expect latest_count(since, name) == count
+    }
+  })
+}
+
+test "bytes that wrote no readings are decoded when they come again" {
+  with_collector(() => {
+    since = checkpoint()
+    for sets in [[seven], [strain_template], [seven]] { send_bytes("north", message_of(sets)) }
+    expect values_since(since) == [`{"strain":3.5}`]
+  })
+}
+
+test "a copy doesn't refresh its template" {
+  with_collector(["--template-lifetime", "5s"], () => {
+    send_bytes("north", message_of([strain_template, seven]))
+    wait(4s)
+    send_bytes("north", message_of([strain_template, seven]))
+    wait(1s)
+    expect send("north", [seven]).is_empty()
+  })
+}
+
 test "a bad option or fields file stops the collector from starting" {
   (options, complaint) = each(
     ("--fields missing.csv", "no such file"),
     ("--fields bad.csv", "line 4: the type isn't"),
     ("--fields fields.csv --template-lifetime 0s", "more than 0s"),
+    ("--fields fields.csv --reorder-window 0s", "more than 0s"),
+    ("--fields fields.csv --reorder-window 60001ms", "at most 1m"),
   )
   bad_file = "{fields_file}\n32473,3,tilt,int,"
   scenarios.run(

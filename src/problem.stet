@@ -11,4 +11,5 @@ pub table Problem   | description: Literal {
   reserved_set      | "skipped a set with a reserved id"
   unknown_field     | "wrote a value raw, as its field isn't in the fields file"
   bad_value         | "wrote a value raw, as it isn't valid for its field's type"
+  untracked         | "decoded a datagram without following it, as there's no room to"
 }

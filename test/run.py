@@ -1,6 +1,7 @@
 #!/usr/bin/env python3
 """Runs the built collector, for what a simulation can't show: real addresses, the largest
 datagrams, a slow or absent reader, a restart on the same file, and a shutdown under load."""
+import itertools
 import json
 import os
 import resource
@@ -19,6 +20,7 @@ FIELDS = """enterprise,id,name,type,scale
 32473,2,microstrain,signed32,0.01
 """
 MAX_SET_BODY = 65507 - 16 - 4  # the largest IPv4 datagram, less the message and set headers
+numbers = itertools.count()
 
 
 def set_of(set_id, body):
@@ -31,8 +33,9 @@ def template(template_id, fields):
 
 
 def message(*sets, domain=1):
+    """Each message has a number of its own, so that it's never a copy."""
     body = b"".join(sets)
-    return struct.pack(">HHIII", 10, 16 + len(body), int(time.time()), 0, domain) + body
+    return struct.pack(">HHIII", 10, 16 + len(body), int(time.time()), next(numbers), domain) + body
 
 
 class Collector:

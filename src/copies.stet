@@ -1,0 +1,57 @@
+// Remembers the datagrams that wrote readings within the window, so as to know their copies.
+import addr { Addr }
+import sha256
+import ./room { Limit, Room }
+import ./udp { Session }
+
+// A digest stands for a datagram's bytes, so that the largest takes no more room than the smallest.
+// It has to be one that nobody can make collide, or a reading could be withheld as a copy.
+pub data Fingerprint { session: Session, digest: [u8; 32] }
+
+pub fn Fingerprint.of(session: Session, datagram: [u8]) -> Fingerprint {
+  Fingerprint { session, digest: sha256.sha256(datagram) }
+}
+
+pub fn Fingerprint.sender(self) -> Addr { @session.exporter.address }
+
+pub data Original { domain: u32, written_at: MonotonicTime }
+
+pub type Copies {
+  pub readonly window: Duration,
+  pub readonly originals: Map<Fingerprint, Original> = Map(),
+  oldest_first: Deque<(Fingerprint, MonotonicTime)> = Deque(),
+  room: Room,
+}
+
+// One address has room for twice 5,000 datagrams a second, at the default window.
+pub const usual_limit: Limit = Limit { total: 400_000, per_address: 100_000 }
+
+pub fn Copies.new(window: Duration, limit: Limit = usual_limit) -> Copies {
+  Copies { window, room: Room.new(limit) }
+}
+
+// Returns none unless the datagram is a copy. This tests the original's age itself, so the answer
+// doesn't depend on when `remove_expired` runs.
+pub fn Copies.original_of(self, datagram: Fingerprint, now: MonotonicTime) -> Original? {
+  original = try @originals.get(datagram)
+  if now - original.written_at < @window { original } else { none }
+}
+
+// Returns false if there's no room for it.
+pub fn Copies.remember(edit self, datagram: Fingerprint, original: Original) -> Bool {
+  if not @room.reserve(datagram.sender()) { return false }
+
+  @originals[datagram] = original
+  @oldest_first.push_back((datagram, original.written_at))
+  true
+}
+
+// Frees the room of the datagrams whose window has passed.
+pub fn Copies.remove_expired(edit self, now: MonotonicTime) {
+  while @oldest_first.first() is some((datagram, written_at)) and now - written_at >= @window {
+    // The same bytes may have been written again since.
+    if @original_of(datagram, now) is none { @originals.swap_remove(datagram) }
+    @room.release(datagram.sender())
+    @oldest_first.pop_front()
+  }
+}

@@ -1,0 +1,31 @@
+// Counts how many of something are remembered. Anyone who can reach the port can add to them, so
+// one sending address only gets a share.
+import addr { Addr }
+
+pub data Limit { total: Size, per_address: Size }
+
+pub type Room {
+  pub readonly limit: Limit,
+  pub readonly used: Int = 0,
+  shares: Map<Addr, Int> = Map(),
+}
+
+pub fn Room.new(limit: Limit) -> Room { Room { limit } }
+
+pub fn Room.used_by(self, address: Addr) -> Int { @shares.get(address) else 0 }
+
+// Returns false if there's no room for one more.
+pub fn Room.reserve(edit self, address: Addr) -> Bool {
+  share = @used_by(address)
+  if @used >= @limit.total or share >= @limit.per_address { return false }
+
+  @used += 1
+  @shares[address] = share + 1
+  true
+}
+
+pub fn Room.release(edit self, address: Addr) {
+  @used -= 1
+  share = @shares[address] - 1
+  if share == 0 { @shares.swap_remove(address) } else { @shares[address] = share }
+}

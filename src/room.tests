@@ -1,0 +1,10 @@
+test "an address gets only its share, and what it releases is free for any" {
+  (north, south, east) = (Addr.v4(1), Addr.v4(2), Addr.v4(3))
+  var room = Room.new(Limit { total: 3, per_address: 2 })
+  expect room.reserve(north) and room.reserve(north) and not room.reserve(north)
+  expect room.reserve(south) and not room.reserve(east)
+
+  room.release(south)
+  expect not room.reserve(north) and room.reserve(east)
+  expect room.shares.keys() == [north, east]
+}
