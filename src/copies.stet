@@ -23,10 +23,7 @@ pub type Copies {
   room: Room,
 }
 
-// One address has room for twice 5,000 datagrams a second, at the default window.
-pub const usual_limit: Limit = Limit { total: 400_000, per_address: 100_000 }
-
-pub fn Copies.new(window: Duration, limit: Limit = usual_limit) -> Copies {
+pub fn Copies.new(window: Duration, limit: Limit) -> Copies {
   Copies { window, room: Room.new(limit) }
 }
 

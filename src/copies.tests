@@ -1,5 +1,7 @@
 import ./wire { session_of }
 
+const plenty: Limit = Limit { total: 9, per_address: 9 }
+
 fn sent(bytes: Str, exporter: Str = "10.0.0.7:5000") -> Fingerprint {
   Fingerprint.of(session_of(exporter), bytes)
 }
@@ -8,7 +10,7 @@ fn at(time: MonotonicTime) -> Original { Original { domain: 1, written_at: time 
 
 test "only the same bytes from the same session are a copy, for exactly the window" {
   start = Clock.monotonic()
-  var copies = Copies.new(10s)
+  var copies = Copies.new(10s, plenty)
   expect copies.remember(sent("a"), at(start))
   expect copies.original_of(sent("b"), start) is none
   expect copies.original_of(sent("a", "10.0.0.7:5001"), start) is none
@@ -18,7 +20,7 @@ test "only the same bytes from the same session are a copy, for exactly the wind
 
 test "bytes that are written again get a whole new window" {
   start = Clock.monotonic()
-  var copies = Copies.new(10s)
+  var copies = Copies.new(10s, plenty)
   expect copies.remember(sent("a"), at(start))
   expect copies.remember(sent("a"), at(start + 10s))
   copies.remove_expired(start + 19s)

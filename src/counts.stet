@@ -1,11 +1,12 @@
 // Counts what has arrived since the collector started, and what went wrong with it.
 import json
+import ./event { Kind, Totals }
 import ./problem { Problem }
 
 pub type Counts {
   datagrams: Int = 0,
   readings: Int = 0,
-  duplicate: Int = 0,
+  found: Totals = Totals {},
   problems: Map<Problem, Int> = Map(),
   seen_since_report: Set<Problem> = Set(),
 }
@@ -25,7 +26,9 @@ pub fn Counts.add_datagram(edit self) { @datagrams += 1 }
 
 pub fn Counts.add_readings(edit self, count: Size) { @readings += count }
 
-pub fn Counts.add_duplicate(edit self) { @duplicate = @duplicate.saturating_add(1) }
+pub fn Counts.add_duplicate(edit self) { @found.add_duplicate() }
+
+pub fn Counts.add_event(edit self, kind: Kind) { @found.add(kind) }
 
 // Returns true for the first problem of its kind since the last report. Only that one is logged, so
 // a faulty logger can't flood the log.
@@ -45,5 +48,9 @@ pub fn Counts.report(edit self, lost: Int?) -> Text {
     json.object().put("datagrams", @datagrams).put("lost", lost).put("readings", @readings)
   for problem in Problem.all { totals = totals.put(problem.name, @total(problem)) }
 
-  totals.put("duplicate", @duplicate).finish()
+  totals
+    .put("duplicate", @found.duplicate)
+    .put("missing", @found.missing)
+    .put("reset", @found.reset)
+    .finish()
 }

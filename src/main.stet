@@ -6,14 +6,16 @@ import serving
 import system
 import tasks
 import server/config
-import ./copies { Copies, Fingerprint, Original }
+import ./copies { Fingerprint }
 import ./counts { Counts }
 import ./decoder
 import ./dictionary { Dictionary }
+import ./event { Event }
 import ./output
 import ./problem { Problem }
 import ./readings
 import ./store { Store }
+import ./streams { Streams }
 import ./udp
 
 // The claims below cover all that's received and printed, and all that changes a template.
@@ -44,7 +46,7 @@ data Options is cli.Cli {
 type Collector {
   fields: Dictionary,
   templates: Store,
-  copies: Copies,
+  streams: Streams,
   counts: Counts = Counts.new(),
   next_sweep: MonotonicTime = MonotonicTime.distant_past(),
 }
@@ -63,15 +65,18 @@ fn Collector.serve(edit self, receiver: udp.Receiver) {
 
   claim before Store.remove_expired(_, now) { last Clock.monotonic returned now }
 
-  while not tasks.is_canceled() {
+  loop {
     @collect_until(receiver, Clock.monotonic() + report_interval) catch e {
-      @report(receiver)
+      @finish(receiver)
       fail e
     }
 
+    if tasks.is_canceled() { break }
     @report(receiver)
     @templates.remove_expired(Clock.monotonic())
   }
+
+  @finish(receiver)
 }
 
 fn Collector.collect_until(edit self, receiver: udp.Receiver, deadline: MonotonicTime) {
@@ -101,7 +106,7 @@ fn Collector.collect_until(edit self, receiver: udp.Receiver, deadline: Monotoni
 // Does what's due whether or not datagrams arrive, and returns when more will be.
 fn Collector.keep_up(edit self, now: MonotonicTime) -> MonotonicTime {
   if now >= @next_sweep {
-    @copies.remove_expired(now)
+    @log(@streams.sweep(now))
     @next_sweep = now + sweep_interval
   }
 
@@ -143,7 +148,7 @@ fn Collector.handle(edit self, session: udp.Session, datagram: [u8]) {
 
   @counts.add_datagram()
   fingerprint = Fingerprint.of(session, datagram)
-  if @copies.original_of(fingerprint, Clock.monotonic()) is not none {
+  if @streams.take_copy(fingerprint, Clock.monotonic()) {
     @counts.add_duplicate()
     return
   }
@@ -155,14 +160,16 @@ fn Collector.handle(edit self, session: udp.Session, datagram: [u8]) {
 
   written = readings.of(decoded, session, Clock.now(), @fields)
   @note_all(session, decoded.problems + written.problems)
-  if written.count == 0 { return }
+  if written.count > 0 {
+    // A server's Console drops lines if its reader is slow, where this waits. As a cleanup, it also
+    // finishes the message in hand during a shutdown.
+    as_cleanup(() => io.write_stdout(written.lines))
+    @counts.add_readings(written.count)
+  }
 
-  // A server's Console drops lines if its reader is slow, where this waits. As a cleanup, it also
-  // finishes the message in hand during a shutdown.
-  as_cleanup(() => io.write_stdout(written.lines))
-  @counts.add_readings(written.count)
-  original = Original { domain: decoded.header.domain, written_at: Clock.monotonic() }
-  if not @copies.remember(fingerprint, original) { @note(session, :untracked) }
+  followed = @streams.follow(fingerprint, decoded.header, written.count, Clock.monotonic())
+  if not followed.is_tracked { @note(session, :untracked) }
+  @log(followed.events)
 }
 
 fn Collector.note_all(edit self, session: udp.Session, problems: [Problem]) {
@@ -177,8 +184,21 @@ fn Collector.note(edit self, session: udp.Session, problem: Problem, detail: Log
   }
 }
 
+fn Collector.log(edit self, events: [Event]) {
+  for event in events {
+    @counts.add_event(event.kind)
+    Log.line(system.unquoted_line(event.line()))
+  }
+}
+
 fn Collector.report(edit self, receiver: udp.Receiver) {
+  @log(@streams.totals())
   Log.line(system.unquoted_line("counts {@counts.report(receiver.lost_count())}"))
+}
+
+fn Collector.finish(edit self, receiver: udp.Receiver) {
+  @log(@streams.close_holes())
+  @report(receiver)
 }
 
 fn load_fields(path: Path) -> Dictionary {
@@ -192,7 +212,7 @@ fn main() {
   var collector = Collector {
     fields: load_fields(options.fields.path()),
     templates: Store.new(options.template_lifetime),
-    copies: Copies.new(options.reorder_window),
+    streams: Streams.new(options.reorder_window),
   }
 
   _serving = serving.begin()

@@ -214,6 +214,32 @@ test "a copy doesn't refresh its template" {
   })
 }
 
+// Returns the first word of each line that was logged about a stream or the totals.
+fn words_since(since: Checkpoint) -> List<Text> {
+  since.log_lines().filter(line => line.ends_with("}")).map(line => copy line.cut(' ').0)
+}
+
+test "a gap is logged within a second of its window, and each stream just before each counts" {
+  with_collector(() => {
+    since = checkpoint()
+    for logger in ["north", "south"] { send_bytes(logger, message_of([strain_template])) }
+    send_bytes("north", message_of([seven], sequence: 4))
+    wait(9900ms)
+    expect words_since(since).is_empty()
+    wait(1s)
+    expect words_since(since) == ["gap"]
+    wait(50s)
+    expect words_since(since) == ["gap", "stream", "stream", "counts"]
+    expect latest_count(since, "missing") == 4
+
+    send_bytes("north", message_of([seven], sequence: 7))
+    last = checkpoint()
+    send_sigterm()
+    expect words_since(last) == ["gap", "stream", "stream", "counts"]
+    expect latest_count(last, "missing") == 6
+  })
+}
+
 test "a bad option or fields file stops the collector from starting" {
   (options, complaint) = each(
     ("--fields missing.csv", "no such file"),

@@ -47,6 +47,9 @@ class Collector:
 
     def __enter__(self):
         assert self.process.stderr.readline().startswith("listening on")
+        self.log = []
+        self.log_reader = threading.Thread(target=lambda: self.log.extend(self.process.stderr))
+        self.log_reader.start()
         return self
 
     def __exit__(self, *_):
@@ -63,10 +66,12 @@ class Collector:
         """Waits for the end, and returns the unread lines and the last counts."""
         pipe = self.process.stdout
         lines = pipe.readlines() if pipe and not pipe.closed else []
-        log = self.process.stderr.readlines()
-        assert self.process.wait() == exit_code, log
-        reports = [line for line in log if line.startswith("counts ")]
-        return lines, json.loads(reports[-1].removeprefix("counts "))
+        self.log_reader.join()
+        assert self.process.wait() == exit_code, self.log
+        return lines, self.logged("counts")[-1]
+
+    def logged(self, word):
+        return [json.loads(line[len(word):]) for line in self.log if line.startswith(word + " {")]
 
     def stop(self):
         self.process.terminate()
@@ -227,6 +232,17 @@ def test_a_closed_output_is_a_failure():
         collector.process.stdout.close()
         collector.send(STRAIN_TEMPLATE, set_of(256, b"\x01"))
         assert collector.finish(1)[1]["readings"] == 0
+
+
+def test_holes_close_when_the_output_fails():
+    with Collector() as collector:
+        collector.send(STRAIN_TEMPLATE)  # It takes a number, which no record has.
+        collector.send(set_of(256, b"\x01"))
+        collector.read()
+        collector.process.stdout.close()
+        collector.send(set_of(256, b"\x01"))
+        assert collector.finish(1)[1]["missing"] == 1
+        assert len(collector.logged("gap")) == 1 and collector.logged("stream")[0]["readings"] == 1
 
 
 def add_one_reading(output):
