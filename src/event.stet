@@ -6,7 +6,7 @@ import ./values
 
 pub data Totals { readings: Int = 0, missing: Int = 0, duplicate: Int = 0, reset: Int = 0 }
 
-pub type Kind = gap(Gap) | reset(expected: u32, sequence: u32) | stream(Totals)
+pub type Kind = gap(Gap) | reset(expected: u32, sequence: u32) | silent | resumed | stream(Totals)
 
 pub data Event { stream: Scope, kind: Kind }
 
@@ -15,7 +15,7 @@ pub fn Totals.add(edit self, kind: Kind) {
   match kind {
     :gap(gap) => @missing = @missing.saturating_add(gap.count)
     :reset(_, _) => @reset = @reset.saturating_add(1)
-    :stream(_) => {}
+    :silent | :resumed | :stream(_) => {}
   }
 }
 
@@ -39,6 +39,8 @@ pub fn Event.line(self) -> Text {
     )
     :reset(expected, sequence) =>
       ("reset", members.put("expected", expected).put("sequence", sequence))
+    :silent => ("silent", members)
+    :resumed => ("resumed", members)
     :stream(totals) => (
       "stream",
       members

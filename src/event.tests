@@ -8,6 +8,8 @@ test "each line is a word, and then JSON that begins with its stream" {
       `,"first":4294967295,"count":2,"from":"2027-01-06T00:00:00Z","to":"2027-01-06T00:00:04Z"}`,
     ),
     (Kind.reset(530, 0), "reset", `,"expected":530,"sequence":0}`),
+    (Kind.silent, "silent", "}"),
+    (Kind.resumed, "resumed", "}"),
     (
       Kind.stream(Totals { readings: 1, missing: 2, duplicate: 3, reset: 4 }),
       "stream",

@@ -30,7 +30,7 @@ claim never uses Store.remove except [decoder.decode, Store.remove_expired]
 const report_interval = 1m
 const sweep_interval = 250ms
 
-type Lifetime = Duration where it > 0s, "has to be more than 0s"
+type Period = Duration where it > 0s, "has to be more than 0s"
 type Window = Duration where 0s < it <= 1m, "has to be more than 0s, and at most 1m"
 
 // Collects bridge strain records that are sent as IPFIX over UDP, and prints each as a line of
@@ -38,8 +38,9 @@ type Window = Duration where 0s < it <= 1m, "has to be more than 0s, and at most
 data Options is cli.Cli {
   listen: net.Address,  // where loggers send their messages, such as 0.0.0.0:4739
   fields: cli.File,  // a CSV file with the columns enterprise, id, name, type and scale
-  template_lifetime: Lifetime = 30m,  // how long a template lasts unless it's sent again
+  template_lifetime: Period = 30m,  // how long a template lasts unless it's sent again
   reorder_window: Window = 10s,  // how long to wait for a late message, and to watch for a copy
+  silent_after: Period = 5m,  // how long a stream may go without a reading before that's logged
 }
 
 // One task owns all of this, and handles datagrams in the order that they arrive.
@@ -212,7 +213,7 @@ fn main() {
   var collector = Collector {
     fields: load_fields(options.fields.path()),
     templates: Store.new(options.template_lifetime),
-    streams: Streams.new(options.reorder_window),
+    streams: Streams.new(options.reorder_window, options.silent_after),
   }
 
   _serving = serving.begin()

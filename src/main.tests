@@ -240,6 +240,18 @@ test "a gap is logged within a second of its window, and each stream just before
   })
 }
 
+test "a stream is silent after five minutes, whatever happens to the date" {
+  with_collector(() => {
+    since = checkpoint()
+    _ = send("north", [strain_template, seven])
+    move_clock(5h)
+    wait(5m - 500ms, jumps: 3)
+    expect not words_since(since).has("silent")
+    wait(1400ms)
+    expect words_since(since).has("silent")
+  })
+}
+
 test "a bad option or fields file stops the collector from starting" {
   (options, complaint) = each(
     ("--fields missing.csv", "no such file"),
@@ -247,6 +259,7 @@ test "a bad option or fields file stops the collector from starting" {
     ("--fields fields.csv --template-lifetime 0s", "more than 0s"),
     ("--fields fields.csv --reorder-window 0s", "more than 0s"),
     ("--fields fields.csv --reorder-window 60001ms", "at most 1m"),
+    ("--fields fields.csv --silent-after 0s", "more than 0s"),
   )
   bad_file = "{fields_file}\n32473,3,tilt,int,"
   scenarios.run(

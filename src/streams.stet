@@ -7,6 +7,8 @@ import ./numbers { Numbers }
 import ./room { Limit, Room }
 import ./store { Scope }
 
+const forget_after = 24h
+
 // Each hole and each late message is one of the datagrams, so their limit covers those too. One
 // address has room for twice 5,000 datagrams a second, at the default window.
 pub data Limits {
@@ -14,14 +16,33 @@ pub data Limits {
   datagrams: Limit = Limit { total: 400_000, per_address: 100_000 },
 }
 
-type Stream { numbers: Numbers, totals: Totals = Totals {} }
+type Stream {
+  numbers: Numbers,
+  heard_at: MonotonicTime,
+  written_at: MonotonicTime,  // the time of its last reading, or else of its first message
+  is_silent: Bool = false,
+  totals: Totals = Totals {},
+}
 
-pub type Streams { copies: Copies, entries: Map<Scope, Stream> = Map(), room: Room }
+pub type Streams {
+  silent_after: Duration,
+  copies: Copies,
+  entries: Map<Scope, Stream> = Map(),
+  room: Room,
+}
 
 pub data Followed { is_tracked: Bool, events: List<Event> }
 
-pub fn Streams.new(window: Duration, limits: Limits = Limits {}) -> Streams {
-  Streams { copies: Copies.new(window, limits.datagrams), room: Room.new(limits.streams) }
+pub fn Streams.new(
+  window: Duration,
+  silent_after: Duration,
+  limits: Limits = Limits {},
+) -> Streams {
+  Streams {
+    silent_after,
+    copies: Copies.new(window, limits.datagrams),
+    room: Room.new(limits.streams),
+  }
 }
 
 // Returns whether the datagram is a copy, and adds it to its stream's totals if so.
@@ -29,6 +50,7 @@ pub fn Streams.take_copy(edit self, datagram: Fingerprint, now: MonotonicTime) -
   original = @copies.original_of(datagram, now) else return false
   if edit @entries.get(Scope { session: datagram.session, domain: original.domain })
       is some(stream) {
+    stream.heard_at = now
     stream.totals.add_duplicate()
   }
 
@@ -46,20 +68,21 @@ pub fn Streams.follow(
   scope = Scope { session: datagram.session, domain: header.domain }
   if not @entries.has(scope) {
     if not @room.reserve(datagram.sender()) { return Followed { is_tracked: false, events: [] } }
-    @entries[scope] = Stream { numbers: Numbers.new(header) }
+    @entries[scope] = Stream { numbers: Numbers.new(header), heard_at: now, written_at: now }
   }
 
+  edit stream = @entries[scope]
+  stream.heard_at = now
   if readings == 0 { return Followed { is_tracked: true, events: [] } }
 
   is_tracked = @copies.remember(datagram, Original { domain: header.domain, written_at: now })
-  edit stream = @entries[scope]
-  stream.totals.add_readings(readings)
-  var found = List<Kind>()
+  var found = stream.add_readings(readings, @silent_after, now)
 
   // A message that comes in order opens no hole and fills none, so it needs no room.
   if is_tracked or header.sequence == stream.numbers.expected {
     if stream.numbers.cover(header, readings, @copies.window, now) is some(reset) {
-      found = kinds_of(reset.gaps) + [:reset(reset.expected, reset.sequence)]
+      found.append(kinds_of(reset.gaps))
+      found.push(:reset(reset.expected, reset.sequence))
     }
   }
 
@@ -69,9 +92,16 @@ pub fn Streams.follow(
 // Does what has come due by now.
 pub fn Streams.sweep(edit self, now: MonotonicTime) -> List<Event> {
   @copies.remove_expired(now)
-  var events = List<Event>()
+  var events = List<Event>(), forgotten = List<Scope>()
   for scope, edit stream in @entries {
-    events.append(stream.tally(scope, kinds_of(stream.numbers.close_due(@copies.window, now))))
+    var found = kinds_of(stream.numbers.close_due(@copies.window, now))
+    if stream.falls_silent(@silent_after, now) { found.push(:silent) }
+    events.append(stream.tally(scope, found))
+    if stream.is_silent and now - stream.heard_at >= forget_after { forgotten.push(scope) }
+  }
+
+  for scope in forgotten {
+    if @entries.swap_remove(scope) is not none { @room.release(scope.session.exporter.address) }
   }
 
   events
@@ -91,6 +121,29 @@ pub fn Streams.totals(self) -> List<Event> {
 }
 
 fn kinds_of(gaps: [Gap]) -> List<Kind> { gaps.map(gap => Kind.gap(gap)) }
+
+// Returns true just once in each silence.
+fn Stream.falls_silent(edit self, silent_after: Duration, now: MonotonicTime) -> Bool {
+  if @is_silent or now - @written_at < silent_after { return false }
+  @is_silent = true
+  true
+}
+
+// A silence that ends before a sweep has noticed it is still logged.
+fn Stream.add_readings(
+  edit self,
+  count: Size,
+  silent_after: Duration,
+  now: MonotonicTime,
+) -> List<Kind> {
+  var found = List<Kind>()
+  if @falls_silent(silent_after, now) { found.push(:silent) }
+  if @is_silent { found.push(:resumed) }
+  @is_silent = false
+  @written_at = now
+  @totals.add_readings(count)
+  found
+}
 
 // Adds what was found to the stream's totals, and returns it to be logged.
 fn Stream.tally(edit self, scope: Scope, found: [Kind]) -> List<Event> {

@@ -3,8 +3,8 @@ import ./wire { session_of }
 // Some streams, and the time at which they get their next message.
 type Bench { streams: Streams, now: MonotonicTime }
 
-fn Bench.new(limits: Limits = Limits {}) -> Bench {
-  Bench { streams: Streams.new(10s, limits), now: Clock.monotonic() }
+fn Bench.new(limits: Limits = Limits {}, silent_after: Duration = 5m) -> Bench {
+  Bench { streams: Streams.new(10s, silent_after, limits), now: Clock.monotonic() }
 }
 
 // Returns each event's word, and "copy" or "untracked" if the message is one.
@@ -58,4 +58,50 @@ test "datagrams with no room cause no gap if they're in order, and hide none if 
   expect bench.send(north, 5, 1).is_empty()
   expect bench.streams.close_holes().map(event => event.kind)
     == [:gap(Gap { first: 3, count: 2, from: 0, to: 0 })]
+}
+
+test "a silence is logged once, and only a reading ends it" {
+  first_readings = each(0, 1)
+  var bench = Bench.new()
+  _ = bench.send(north, 0, first_readings)
+  expect bench.wait(5m - 1ms).is_empty()
+  expect bench.send(north, 0, 0).is_empty()
+  expect bench.wait(1ms) == ["silent"]
+  expect bench.send(north, 0, 0).is_empty() and bench.wait(1h).is_empty()
+  expect bench.send(north, u32(first_readings), 2) == ["resumed"]
+  expect bench.wait(5m - 1ms).is_empty() and bench.wait(1ms) == ["silent"]
+}
+
+test "a silence that ends between two sweeps is logged, and a copy doesn't put it off" {
+  var bench = Bench.new(silent_after: 3s)
+  _ = bench.send(north, 0, 1)
+  bench.now += 3s
+  expect bench.send(north, 0, 1) == ["copy"]
+  expect bench.send(north, 1, 1) == ["silent", "resumed"]
+}
+
+test "a stream that writes untracked readings isn't silent" {
+  var bench = Bench.new(Limits { datagrams: Limit { total: 0, per_address: 0 } })
+  for sequence in [0, 7, 3] {
+    expect bench.send(north, u32(sequence), 1) == ["untracked"]
+    expect bench.wait(4m).is_empty()
+  }
+}
+
+test "a silent stream is forgotten 24 hours after its last datagram, which frees its room" {
+  var bench = Bench.new(Limits { streams: Limit { total: 1, per_address: 1 } })
+  _ = bench.send(north, 0, 1)
+  expect bench.wait(23h) == ["silent"]
+  _ = bench.send(north, 1, 0)
+  _ = bench.wait(24h - 1ms)
+  expect bench.send("10.0.0.8:1", 0, 1) == ["untracked"]
+  expect bench.wait(1ms).is_empty() and bench.streams.totals().is_empty()
+  expect bench.send(north, 4_000_000_000, 1).is_empty()
+}
+
+test "a stream isn't forgotten before it's silent" {
+  var bench = Bench.new(silent_after: 48h)
+  _ = bench.send(north, 0, 1)
+  expect bench.wait(47h).is_empty() and bench.streams.totals().size == 1
+  expect bench.wait(1h) == ["silent"] and bench.streams.totals().is_empty()
 }
