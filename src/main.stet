@@ -6,6 +6,7 @@ import serving
 import system
 import tasks
 import server/config
+import ./backlog { Backlog }
 import ./copies { Fingerprint }
 import ./counts { Counts }
 import ./decoder
@@ -49,6 +50,7 @@ type Collector {
   templates: Store,
   streams: Streams,
   counts: Counts = Counts.new(),
+  backlog: Backlog = Backlog.new(),
   next_sweep: MonotonicTime = MonotonicTime.distant_past(),
 }
 
@@ -111,7 +113,8 @@ fn Collector.keep_up(edit self, now: MonotonicTime) -> MonotonicTime {
     @next_sweep = now + sweep_interval
   }
 
-  @next_sweep
+  @write_log(now)
+  min(@next_sweep, @backlog.next_batch() else @next_sweep)
 }
 
 fn Collector.handle(edit self, session: udp.Session, datagram: [u8]) {
@@ -188,18 +191,27 @@ fn Collector.note(edit self, session: udp.Session, problem: Problem, detail: Log
 fn Collector.log(edit self, events: [Event]) {
   for event in events {
     @counts.add_event(event.kind)
-    Log.line(system.unquoted_line(event.line()))
+    @backlog.add(:event(event))
   }
+}
+
+fn Collector.write_log(edit self, now: MonotonicTime) {
+  for line in @backlog.take_due(now) { Log.line(system.unquoted_line(line.text())) }
 }
 
 fn Collector.report(edit self, receiver: udp.Receiver) {
   @log(@streams.totals())
-  Log.line(system.unquoted_line("counts {@counts.report(receiver.lost_count())}"))
+  @backlog.add(:counts(@counts.report(receiver.lost_count())))
 }
 
 fn Collector.finish(edit self, receiver: udp.Receiver) {
   @log(@streams.close_holes())
   @report(receiver)
+  tasks.uncanceled(forever, () => {
+    while @backlog.next_batch() is some(due) and tasks.sleep(due - Clock.monotonic()) is :woke {
+      @write_log(Clock.monotonic())
+    }
+  })
 }
 
 fn load_fields(path: Path) -> Dictionary {

@@ -32,25 +32,34 @@ def template(template_id, fields):
     return struct.pack(">HH", template_id, len(fields)) + specifiers
 
 
-def message(*sets, domain=1):
-    """Each message has a number of its own, so that it's never a copy."""
+def message(*sets, domain=1, sequence=None):
+    """Unless it's given one, each message has a number of its own, so that it's never a copy."""
     body = b"".join(sets)
-    return struct.pack(">HHIII", 10, 16 + len(body), int(time.time()), next(numbers), domain) + body
+    sequence = next(numbers) if sequence is None else sequence
+    return struct.pack(">HHIII", 10, 16 + len(body), int(time.time()), sequence, domain) + body
 
 
 class Collector:
-    def __init__(self, host="127.0.0.1", output=subprocess.PIPE):
+    def __init__(self, host="127.0.0.1", output=subprocess.PIPE, options=()):
         self.process = subprocess.Popen(
-            [os.environ["PROGRAM"], "--listen", f"{host}:{PORT}", "--fields", fields_file.name],
+            [os.environ["PROGRAM"], "--listen", f"{host}:{PORT}", "--fields", fields_file.name,
+             *options],
             stdout=output, stderr=subprocess.PIPE, text=True)
         self.logger = socket.socket(socket.AF_INET, socket.SOCK_DGRAM)
 
     def __enter__(self):
         assert self.process.stderr.readline().startswith("listening on")
         self.log = []
-        self.log_reader = threading.Thread(target=lambda: self.log.extend(self.process.stderr))
+        self.may_read_log = threading.Event()
+        self.may_read_log.set()
+        self.log_reader = threading.Thread(target=self.read_log, daemon=True)
         self.log_reader.start()
         return self
+
+    def read_log(self):
+        for line in self.process.stderr:
+            self.log.append(line)
+            self.may_read_log.wait()
 
     def __exit__(self, *_):
         self.process.kill()
@@ -61,6 +70,15 @@ class Collector:
 
     def read(self):
         return json.loads(self.process.stdout.readline())
+
+    def send_all(self, messages, logger=None):
+        """Sends messages of one record each, a few at a time so that none is lost."""
+        for at in range(0, len(messages), 100):
+            batch = messages[at:at + 100]
+            for datagram in batch:
+                (logger or self.logger).sendto(datagram, ("127.0.0.1", PORT))
+            for _ in batch:
+                assert self.process.stdout.readline()
 
     def finish(self, exit_code):
         """Waits for the end, and returns the unread lines and the last counts."""
@@ -243,6 +261,47 @@ def test_holes_close_when_the_output_fails():
         collector.send(set_of(256, b"\x01"))
         assert collector.finish(1)[1]["missing"] == 1
         assert len(collector.logged("gap")) == 1 and collector.logged("stream")[0]["readings"] == 1
+
+
+def numbered(sequence, domain=1):
+    return message(STRAIN_TEMPLATE, set_of(256, b"\x01"), domain=domain, sequence=sequence)
+
+
+def test_a_thousand_streams_for_a_whole_window_lose_no_gap():
+    # This is ten seconds at 5,000 a second, and each datagram but a stream's first opens a hole.
+    messages = [numbered(2 * turn, domain) for turn in range(50) for domain in range(1000)]
+    with Collector(options=["--reorder-window", "1m"]) as collector:
+        collector.send_all(messages)
+        counts = collector.stop()[1]
+        assert counts["untracked"] == 0 and counts["missing"] == 49_000
+        assert [(gap["domain"], gap["first"]) for gap in collector.logged("gap")] == [
+            (domain, first) for domain in range(1000) for first in range(1, 98, 2)]
+        assert len(collector.logged("stream")) == 1000
+
+
+def test_one_address_leaves_room_for_another():
+    # It fills its share of streams, and then of datagrams, with each of which it splits one hole.
+    messages = [numbered(0, domain) for domain in range(5001)]
+    messages += [numbered(1_000_000)] + [numbered(2 * turn) for turn in range(95_001, 0, -1)]
+    with Collector(options=["--reorder-window", "1m"]) as collector, \
+            socket.socket(socket.AF_INET, socket.SOCK_DGRAM) as other:
+        collector.send_all(messages)
+        other.bind(("127.0.0.2", 0))
+        collector.send_all([numbered(0), numbered(5)], other)
+        assert collector.stop()[1]["untracked"] == 3
+        gaps = collector.logged("gap")
+        assert len(gaps) == 95_001 and (gaps[-1]["first"], gaps[-1]["count"]) == (1, 4)
+
+
+def test_a_stalled_log_holds_up_no_reading():
+    with Collector() as collector:
+        collector.may_read_log.clear()
+        collector.send_all([numbered(sequence) for sequence in range(20_000, 0, -1)])
+        collector.may_read_log.set()
+        time.sleep(2)  # for the log to catch up
+        assert collector.stop()[1]["reset"] == 19_999
+        dropped = [int(line[1:].split()[0]) for line in collector.log if "weren't written" in line]
+        assert dropped and len(collector.logged("reset")) + sum(dropped) == 19_999
 
 
 def add_one_reading(output):
