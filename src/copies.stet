@@ -20,8 +20,17 @@ pub type Copies {
   pub readonly window: Duration,
   pub readonly originals: Map<Fingerprint, Original> = Map(),
   oldest_first: Deque<(Fingerprint, MonotonicTime)> = Deque(),
-  room: Room,
+  pub readonly room: Room,
 }
+  // All that's remembered is charged to the address that sent it.
+  claim every datagram, original in @originals {
+    @oldest_first.has((datagram, original.written_at))
+  }
+  claim @room.used == @oldest_first.size
+  claim every address: Addr {
+    @room.used_by(address)
+      == @oldest_first.count(kept => kept.0.session.exporter.address == address)
+  }
 
 pub fn Copies.new(window: Duration, limit: Limit) -> Copies {
   Copies { window, room: Room.new(limit) }

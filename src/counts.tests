@@ -19,7 +19,7 @@ test "the report has each total under the name that README.md gives it" {
   counts.add_readings(30)
   for _ in 0..12 { counts.add_duplicate() }
   for count in [6, 7] {
-    counts.add_event(:gap(Gap { first: 0, count, from: 0, to: 0 }))
+    counts.add_event(:gap(Gap { first: 0, count: u32(count), from: 0, to: 0 }))
   }
 
   for _ in 0..14 { counts.add_event(:reset(1, 0)) }

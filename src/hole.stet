@@ -1,10 +1,10 @@
 // A run of sequence numbers that a stream skipped, which late messages may fill.
 
 // `count` numbers from `first`, modulo 2^32. `from` and `to` are the export times on either side.
-pub data Gap { first: u32, count: Size, from: u32, to: u32 }
+pub data Gap { first: u32, count: u32, from: u32, to: u32 }
 
 // A part of a hole, counted from its first number. It stops just before `end`.
-data Part { start: Size, end: Size }
+data Part { start: u32, end: u32 }
 
 // A hole keeps its whole range however much is filled. What's left is only worked out as it closes,
 // so filling takes no longer when it's in many pieces.
@@ -22,15 +22,15 @@ pub fn Hole.holds(self, first: u32, count: Size) -> Bool {
 }
 
 pub fn Hole.fill(edit self, first: u32, count: Size) {
-  require @holds(first, count)
+  proved require @holds(first, count)
 
-  start = Size(first -% @skipped.first)
-  @filled.push(Part { start, end: start + count })
+  start = first -% @skipped.first
+  @filled.push(Part { start, end: start + u32(count) })
 }
 
 // Returns each unbroken stretch that's still unfilled, in order.
 pub fn Hole.gaps(self) -> List<Gap> {
-  var gaps = List<Gap>(), reached: Size = 0
+  var gaps = List<Gap>(), reached: u32 = 0
   for part in @filled.sorted_by(part => part.start) {
     if reached < part.start { gaps.push(@gap_between(reached, part.start)) }
     reached = max(reached, part.end)
@@ -40,6 +40,6 @@ pub fn Hole.gaps(self) -> List<Gap> {
   gaps
 }
 
-fn Hole.gap_between(self, start: Size, end: Size) -> Gap {
-  Gap { ..@skipped, first: @skipped.first +% u32(start), count: end - start }
+fn Hole.gap_between(self, start: u32, end: u32) -> Gap {
+  Gap { ..@skipped, first: @skipped.first +% start, count: end - start }
 }

@@ -1,5 +1,5 @@
 // Fills parts of a hole of 30 numbers, and returns its gaps' first numbers and counts.
-fn gaps_after(first: u32, fills: [(u32, Size)]) -> List<(u32, Size)> {
+fn gaps_after(first: u32, fills: [(u32, Size)]) -> List<(u32, u32)> {
   var hole = Hole.new(Gap { first, count: 30, from: 1, to: 2 }, Clock.monotonic())
   for (start, count) in fills { hole.fill(start, count) }
   hole.gaps().map(gap => (gap.first, gap.count))

@@ -118,8 +118,23 @@ fn Collector.keep_up(edit self, now: MonotonicTime) -> MonotonicTime {
 }
 
 fn Collector.handle(edit self, session: udp.Session, datagram: [u8]) {
-  // The datagram is decoded once, with the collector's templates, at the time that it's handled.
-  claim decoder.decode.calls.size == 1
+  // A copy prints nothing, announces no template and counts as no problem.
+  claim Streams.take_copy.calls.size == 1
+  claim before Streams.take_copy(streams, fingerprint, now) {
+    identical(streams, old @streams)
+      and fingerprint == Fingerprint.of(session, datagram)
+      and last Clock.monotonic returned now
+  }
+
+  claim if Streams.take_copy returned true {
+    io.printed() == ""
+      and identical(@templates, old @templates)
+      and @counts.has_added(old @counts, [])
+  }
+
+  // Any other datagram is decoded once, with the collector's templates, at the time that it's
+  // handled.
+  claim decoder.decode.calls.size == if Streams.take_copy returned true { 0 } else { 1 }
   claim before decoder.decode(templates, sender, bytes, now) {
     identical(templates, old @templates)
       and sender == session
@@ -136,7 +151,16 @@ fn Collector.handle(edit self, session: udp.Session, datagram: [u8]) {
   claim every decoder.decode(templates, _, _, _) returned _ { identical(@templates, templates) }
   claim after decoder.decode returned decoded {
     any readings.of returned written {
-      @counts.has_added(old @counts, decoded.problems + written.problems)
+      @counts.has_added(
+        old @counts,
+        decoded.problems
+          + written.problems
+          + if (any Streams.follow returned followed { not followed.is_tracked }) {
+            [:untracked]
+          } else {
+            []
+          },
+      )
     }
   }
 

@@ -14,7 +14,7 @@ fn Bench.send(edit self, sequence: u32, count: Size, export_time: u32 = 0) -> Re
   @numbers.cover(Header { export_time, sequence, domain: 1 }, count, window, @now)
 }
 
-fn gap(first: u32, count: Size) -> Gap { Gap { first, count, from: 0, to: 0 } }
+fn gap(first: u32, count: u32) -> Gap { Gap { first, count, from: 0, to: 0 } }
 
 test "a jump of up to 100,000,000 is a hole, and any more is a restart" {
   start = each(u32(0), u32(4_294_967_295))

@@ -9,6 +9,9 @@ pub type Room {
   pub readonly used: Int = 0,
   shares: Map<Addr, Int> = Map(),
 }
+  claim @used == @shares.values().sum()
+  claim @used <= @limit.total
+  claim every _, share in @shares { 0 < share <= @limit.per_address }
 
 pub fn Room.new(limit: Limit) -> Room { Room { limit } }
 
@@ -16,6 +19,8 @@ pub fn Room.used_by(self, address: Addr) -> Int { @shares.get(address) else 0 }
 
 // Returns false if there's no room for one more.
 pub fn Room.reserve(edit self, address: Addr) -> Bool {
+  claim result == (old @used < @limit.total and (old self).used_by(address) < @limit.per_address)
+
   share = @used_by(address)
   if @used >= @limit.total or share >= @limit.per_address { return false }
 
@@ -25,6 +30,8 @@ pub fn Room.reserve(edit self, address: Addr) -> Bool {
 }
 
 pub fn Room.release(edit self, address: Addr) {
+  proved require @used_by(address) > 0
+
   @used -= 1
   share = @shares[address] - 1
   if share == 0 { @shares.swap_remove(address) } else { @shares[address] = share }

@@ -1,4 +1,5 @@
 // Follows each stream, which is one session and observation domain, and finds what to log about it.
+import addr { Addr }
 import ./copies { Copies, Fingerprint, Original }
 import ./event { Event, Kind, Totals }
 import ./hole { Gap }
@@ -30,6 +31,12 @@ pub type Streams {
   entries: Map<Scope, Stream> = Map(),
   room: Room,
 }
+  // Each stream is charged to the address that sent it.
+  claim @room.used == @entries.size
+  claim every address: Addr {
+    @room.used_by(address)
+      == @entries.entry_list().count(kept => kept.key.session.exporter.address == address)
+  }
 
 pub data Followed { is_tracked: Bool, events: List<Event> }
 

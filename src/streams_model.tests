@@ -44,7 +44,7 @@ fn Model.close(edit self, opened_by: Int) {
   for hole in copy @holes {
     if hole.opened > opened_by { continue }
     for first in hole.unfilled.filter(offset => not hole.unfilled.has(offset - 1)) {
-      var count: Size = 1
+      var count: u32 = 1
       while hole.unfilled.has(first + count) { count += 1 }
       gap = Gap { first: number_at(first), count, from: u32(hole.from), to: u32(hole.to) }
       @logged.push(:gap(gap))
@@ -105,7 +105,7 @@ fn Model.receive(edit self, sent: Sent, second: Int) -> Bool {
 fn Model.totals(self) -> Totals {
   Totals {
     readings: @written.sum(((sent, _)) => sent.readings),
-    missing: @logged.sum(kind => if kind is :gap(gap) { gap.count } else { 0 }),
+    missing: @logged.sum(kind => if kind is :gap(gap) { Int(gap.count) } else { 0 }),
     duplicate: @duplicate,
     reset: @logged.count(kind => kind is :reset(_, _)),
   }
