@@ -1,5 +1,5 @@
 // Follows one stream's sequence numbers, to find the records that are missing.
-import ./hole { Gap, Hole }
+import ./hole { Gap, Hole, distance }
 import ./message { Header }
 
 // A message that starts any further ahead is taken for a restart.
@@ -26,6 +26,48 @@ pub fn Numbers.cover(
   window: Duration,
   now: MonotonicTime,
 ) -> Reset? {
+  proved require count > 0
+
+  // The three rules, in their order.
+  spec skipped_count = distance(old @expected, header.sequence)
+  spec is_ahead = skipped_count <= 100_000_000
+  spec is_late = not is_ahead
+    and any hole in old @holes { is_late_for(hole, header, count, window, now) }
+  claim (result is none) == (is_ahead or is_late)
+  claim if is_late {
+    @expected == old @expected and @expected_since == old @expected_since
+  } else {
+    @expected == (header.sequence + count) % 4_294_967_296 and @expected_since == header.export_time
+  }
+
+  claim if is_ahead {
+    every number: u32 {
+      @owed(number)
+        == (old self).owed(number)
+          + if distance(old @expected, number) < skipped_count { 1 } else { 0 }
+    }
+  }
+
+  claim if is_late {
+    any at in 0..@holes.size {
+      @holes == (old @holes).with_item_at(at, @holes[at])
+        and is_late_for(@holes[at], header, count, window, now)
+        and every number: u32 {
+          @holes[at].lacks(number)
+            == ((old @holes)[at].lacks(number) and distance(header.sequence, number) >= count)
+        }
+    }
+  }
+
+  claim if result is some(reset) {
+    reset.expected == old @expected
+      and reset.sequence == header.sequence
+      and @holes.is_empty()
+      and every number: u32 {
+        reset.gaps.count(gap => gap.has(number)) == (old self).owed(number)
+      }
+  }
+
   ahead = header.sequence -% @expected
   if ahead <= max_jump {
     skipped = Gap { first: @expected, count: ahead, from: @expected_since, to: header.export_time }
@@ -59,6 +101,14 @@ fn is_open(hole: Hole, window: Duration, now: MonotonicTime) -> Bool {
 
 // Closes the holes whose window has passed, and returns their gaps.
 pub fn Numbers.close_due(edit self, window: Duration, now: MonotonicTime) -> List<Gap> {
+  claim every number: u32 {
+    result.count(gap => gap.has(number)) + @owed(number) == (old self).owed(number)
+  }
+
+  // No hole closes early, and the oldest one that's left isn't due.
+  claim every hole in old @holes { now - hole.opened_at >= window or @holes.has(hole) }
+  claim if @holes.first() is some(oldest) { now - oldest.opened_at < window }
+
   due = @holes.find_where(hole => is_open(hole, window, now)) else @holes.size
   if due == 0 { return [] }
 
@@ -70,5 +120,26 @@ pub fn Numbers.close_due(edit self, window: Duration, now: MonotonicTime) -> Lis
 }
 
 pub fn Numbers.close_all(edit self) -> List<Gap> {
+  claim @holes.is_empty()
+  claim every number: u32 {
+    result.count(gap => gap.has(number)) == (old self).owed(number)
+  }
+
   replace(edit @holes, []).flat_map(hole => hole.gaps())
+}
+
+// What follows is README.md's terms, for the claims above.
+
+// How many holes lack the number. It's only more than 1 if the numbers have gone all the way round.
+pub spec fn Numbers.owed(self, number: u32) -> Int { @holes.count(hole => hole.lacks(number)) }
+
+spec fn is_late_for(
+  hole: Hole,
+  header: Header,
+  count: Int,
+  window: Duration,
+  now: MonotonicTime,
+) -> Bool {
+  now - hole.opened_at < window
+    and distance(hole.skipped.first, header.sequence) + count <= hole.skipped.count
 }
