@@ -9,6 +9,8 @@ import ./udp { Session }
 pub data Fingerprint { session: Session, digest: [u8; 32] }
 
 pub fn Fingerprint.of(session: Session, datagram: [u8]) -> Fingerprint {
+  claim result.session == session and result.digest == sha256.sha256(datagram)
+
   Fingerprint { session, digest: sha256.sha256(datagram) }
 }
 
@@ -39,6 +41,9 @@ pub fn Copies.new(window: Duration, limit: Limit) -> Copies {
 // Returns none unless the datagram is a copy. This tests the original's age itself, so the answer
 // doesn't depend on when `remove_expired` runs.
 pub fn Copies.original_of(self, datagram: Fingerprint, now: MonotonicTime) -> Original? {
+  claim (result is not none)
+    == (@originals.get(datagram) is some(kept) and now - kept.written_at < @window)
+
   original = try @originals.get(datagram)
   if now - original.written_at < @window { original } else { none }
 }
@@ -54,6 +59,12 @@ pub fn Copies.remember(edit self, datagram: Fingerprint, original: Original) -> 
 
 // Frees the room of the datagrams whose window has passed.
 pub fn Copies.remove_expired(edit self, now: MonotonicTime) {
+  // Nothing is forgotten within its window, and nothing is added.
+  claim every datagram: Fingerprint {
+    @originals.get(datagram) == (old @originals).get(datagram)
+      or (not @originals.has(datagram) and (old self).original_of(datagram, now) is none)
+  }
+
   while @oldest_first.first() is some((datagram, written_at)) and now - written_at >= @window {
     // The same bytes may have been written again since.
     if @original_of(datagram, now) is none { @originals.swap_remove(datagram) }

@@ -19,12 +19,14 @@ import ./store { Store }
 import ./streams { Streams }
 import ./udp
 
-// The claims below cover all that's received and printed, and all that changes a template.
+// The claims below cover all that's received and printed, and all that changes a template or is
+// remembered as written.
 claim never uses Stdout except [Collector.handle, output.end_cut_line, cli.read]
 claim never uses Datagrams.receive except [udp.Receiver.next]
 claim never uses udp.Receiver.next except [Collector.collect_until]
 claim never uses Collector.handle except [Collector.collect_until]
 claim never uses decoder.decode except [Collector.handle]
+claim never uses Streams.follow except [Collector.handle]
 claim never uses Store.put except [decoder.decode]
 claim never uses Store.remove except [decoder.decode, Store.remove_expired]
 
@@ -173,6 +175,17 @@ fn Collector.handle(edit self, session: udp.Session, datagram: [u8]) {
 
   claim every readings.of returned written { fails or io.printed() == written.lines }
   claim fails == io.write_stdout failed _
+
+  // It's then followed once, as covering just the readings that were printed.
+  claim Streams.follow.calls.size == if succeeds and readings.of called { 1 } else { 0 }
+  claim before Streams.follow(_, fingerprint, header, count, now) {
+    fingerprint == Fingerprint.of(session, datagram)
+      and (last decoder.decode returned decoded and header == decoded.header)
+      and (last readings.of returned written
+        and count == written.count
+        and io.printed() == written.lines)
+      and last Clock.monotonic returned now
+  }
 
   @counts.add_datagram()
   fingerprint = Fingerprint.of(session, datagram)

@@ -17,9 +17,13 @@ pub fn Room.new(limit: Limit) -> Room { Room { limit } }
 
 pub fn Room.used_by(self, address: Addr) -> Int { @shares.get(address) else 0 }
 
+pub spec fn Room.is_full_for(self, address: Addr) -> Bool {
+  @used >= @limit.total or @used_by(address) >= @limit.per_address
+}
+
 // Returns false if there's no room for one more.
 pub fn Room.reserve(edit self, address: Addr) -> Bool {
-  claim result == (old @used < @limit.total and (old self).used_by(address) < @limit.per_address)
+  claim result == not (old self).is_full_for(address)
 
   share = @used_by(address)
   if @used >= @limit.total or share >= @limit.per_address { return false }

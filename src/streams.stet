@@ -17,6 +17,13 @@ pub data Limits {
   datagrams: Limit = Limit { total: 400_000, per_address: 100_000 },
 }
 
+spec fn is_within_limits(streams: Limit, datagrams: Limit) -> Bool {
+  streams.total <= 20_000
+    and streams.per_address <= 5_000
+    and datagrams.total <= 400_000
+    and datagrams.per_address <= 100_000
+}
+
 type Stream {
   numbers: Numbers,
   heard_at: MonotonicTime,
@@ -31,6 +38,9 @@ pub type Streams {
   entries: Map<Scope, Stream> = Map(),
   room: Room,
 }
+  // These are README.md's limits, which hold whatever limits it's given.
+  claim is_within_limits(@room.limit, @copies.room.limit)
+
   // Each stream is charged to the address that sent it.
   claim @room.used == @entries.size
   claim every address: Addr {
@@ -45,6 +55,8 @@ pub fn Streams.new(
   silent_after: Duration,
   limits: Limits = Limits {},
 ) -> Streams {
+  proved require is_within_limits(limits.streams, limits.datagrams)
+
   Streams {
     silent_after,
     copies: Copies.new(window, limits.datagrams),
@@ -54,6 +66,15 @@ pub fn Streams.new(
 
 // Returns whether the datagram is a copy, and adds it to its stream's totals if so.
 pub fn Streams.take_copy(edit self, datagram: Fingerprint, now: MonotonicTime) -> Bool {
+  claim result == (@copies.original_of(datagram, now) is not none)
+
+  // A copy doesn't start the window again, or change any stream's numbers or silence.
+  claim identical(@copies, old @copies)
+  claim every scope: Scope {
+    @entries.get(scope).map(stream => stream.progress())
+      == (old @entries).get(scope).map(stream => stream.progress())
+  }
+
   original = @copies.original_of(datagram, now) else return false
   if edit @entries.get(Scope { session: datagram.session, domain: original.domain })
       is some(stream) {
@@ -72,6 +93,30 @@ pub fn Streams.follow(
   readings: Size,
   now: MonotonicTime,
 ) -> Followed {
+  // Room aside, a message changes nothing but its own stream.
+  spec own = Scope { session: datagram.session, domain: header.domain }
+  claim every other: Scope {
+    other == own or @entries.get(other) == (old @entries).get(other)
+  }
+
+  claim every event in result.events { event.stream == own }
+
+  // Only a datagram that wrote readings is remembered, so no other can have a copy.
+  claim every other: Fingerprint {
+    @copies.originals.get(other)
+      == if other == datagram and readings > 0 and result.is_tracked {
+        Original { domain: header.domain, written_at: now }
+      } else {
+        (old @copies).originals.get(other)
+      }
+  }
+
+  // It's only untracked if the room is full, in all or for its address.
+  spec sender = datagram.session.exporter.address
+  claim result.is_tracked
+    or (not @entries.has(own) and @room.is_full_for(sender))
+    or (readings > 0 and @copies.room.is_full_for(sender))
+
   scope = Scope { session: datagram.session, domain: header.domain }
   if not @entries.has(scope) {
     if not @room.reserve(datagram.sender()) { return Followed { is_tracked: false, events: [] } }
@@ -128,6 +173,10 @@ pub fn Streams.totals(self) -> List<Event> {
 }
 
 fn kinds_of(gaps: [Gap]) -> List<Kind> { gaps.map(gap => Kind.gap(gap)) }
+
+spec fn Stream.progress(self) -> (Numbers, MonotonicTime, Bool) {
+  (@numbers, @written_at, @is_silent)
+}
 
 // Returns true just once in each silence.
 fn Stream.falls_silent(edit self, silent_after: Duration, now: MonotonicTime) -> Bool {
