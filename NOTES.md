@@ -2,7 +2,7 @@
 
 ## Open questions
 1. **Is a message late if it overlaps a part of a hole that's already filled?** We say so: a hole keeps its whole range until it closes, however much of it is filled. So records that a logger sends again with a new export time are written twice, with no `reset` if they lie in an open hole.
-2. **What should give way if the log's reader stalls?** Waiting for it would delay readings (rule 8), and keeping every line would use up memory (rule 6). So once it's 1 MB behind, lines are dropped as they always were, even `gap` lines, and a later line says how many. `missing` still counts those gaps. A log that goes to a file never falls behind.
+2. **What should give way if the log's reader stalls?** Waiting for it would delay readings (rule 8), and keeping every line would use up memory (rule 6). So once it's 1 MB behind, lines are dropped as they always were, even `gap` lines, and a later line says how many. `missing` still counts those gaps. That's the one exception to rule 7, and a log that goes to a file avoids it.
 
 ## Rules that must always hold
 1. One logger's templates never decode, replace or refresh another's. A template belongs to its sending address and port, its receiving address and port, and its observation domain.
@@ -29,7 +29,7 @@
 - Templates may take 256 MiB in all, and 16 MiB for one sending address, at 512 bytes each and 32 for each field. That's about 25,000 small ones for an address. Expired ones give up their room within a minute.
 - A template with no room decodes only the rest of its own message, and still ends the one that it replaces.
 - A datagram holds exactly one message. A malformed one belongs to no stream. One with an overrun is well-formed, so it can be a stream's first.
-- The window and `--silent-after` run on the steady clock, from when a message's readings have been written. The window has passed once that much time has, and a copy doesn't start it again.
+- The window and `--silent-after` run on the steady clock. For those, a message counts from when its readings have been written, so a copy that waited behind a slow write is still a copy. The window has passed once that much time has, and a copy doesn't start it again.
 - Datagrams have the same bytes if they have the same SHA-256.
 - If the numbers wrap all the way round within the window, a late message fills the newest hole that it lies in.
 - Any well-formed datagram, even a copy, keeps its stream from being forgotten. A forgotten stream's own totals start again from 0, and `counts` keeps what it added.
