@@ -3,7 +3,7 @@
 import ./event { Event }
 
 const batch_size = 1000
-const batch_interval = 10ms
+const pause = 10ms
 
 // That's more than every hole and stream can come to at once. Any more are written without a pause.
 const max_waiting = 500_000
@@ -21,7 +21,7 @@ pub fn Line.text(self) -> Text {
 pub type Backlog {
   pub readonly waiting: Deque<Line> = Deque(),
   left_in_batch: Size = 0,
-  batch_ends: MonotonicTime = MonotonicTime.distant_past(),
+  pause_ends: MonotonicTime = MonotonicTime.distant_past(),
 }
 
 pub fn Backlog.new() -> Backlog { Backlog {} }
@@ -30,10 +30,7 @@ pub fn Backlog.add(edit self, take line: Line) { @waiting.push_back(line) }
 
 // Returns the lines to write now, oldest first.
 pub fn Backlog.take_due(edit self, now: MonotonicTime) -> List<Line> {
-  if now >= @batch_ends {
-    @left_in_batch = batch_size
-    @batch_ends = now + batch_interval
-  }
+  if @left_in_batch == 0 and now >= @pause_ends { @left_in_batch = batch_size }
 
   var due = List<Line>()
   while @left_in_batch > 0 or @waiting.size > max_waiting {
@@ -44,7 +41,13 @@ pub fn Backlog.take_due(edit self, now: MonotonicTime) -> List<Line> {
   due
 }
 
+// The pause is timed from when a batch has been written, so that datagrams get their turn however
+// long that took.
+pub fn Backlog.note_written(edit self, now: MonotonicTime) {
+  if @left_in_batch == 0 { @pause_ends = now + pause }
+}
+
 // Returns when more lines will be due, or none if there are no more.
 pub fn Backlog.next_batch(self) -> MonotonicTime? {
-  if @waiting.is_empty() { none } else { @batch_ends }
+  if @waiting.is_empty() { none } else { @pause_ends }
 }

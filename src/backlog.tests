@@ -2,7 +2,7 @@ fn numbered(first: Int, count: Size) -> List<Line> {
   List.filled_by(count, at => Line.counts("{first + at}"))
 }
 
-test "lines are due at once and in order, up to a thousand in each 10 ms" {
+test "lines are due at once and in order, with a pause of 10 ms after each thousand" {
   start = Clock.monotonic()
   var backlog = Backlog.new()
   backlog.add(:counts("0"))
@@ -10,8 +10,11 @@ test "lines are due at once and in order, up to a thousand in each 10 ms" {
 
   for line in numbered(1, 2000) { backlog.add(line) }
   expect backlog.take_due(start + 1ms) == numbered(1, 999)
-  expect backlog.take_due(start + 9ms).is_empty() and backlog.next_batch() == start + 10ms
-  expect backlog.take_due(start + 10ms) == numbered(1000, 1000)
+
+  // The pause is as long after a slow write.
+  backlog.note_written(start + 50ms)
+  expect backlog.take_due(start + 59ms).is_empty() and backlog.next_batch() == start + 60ms
+  expect backlog.take_due(start + 60ms) == numbered(1000, 1000)
   expect backlog.take_due(start + 1h) == numbered(2000, 1) and backlog.next_batch() is none
 }
 

@@ -233,7 +233,9 @@ fn Collector.log(edit self, events: [Event]) {
 }
 
 fn Collector.write_log(edit self, now: MonotonicTime) {
-  for line in @backlog.take_due(now) { Log.line(system.unquoted_line(line.text())) }
+  lines = @backlog.take_due(now)
+  for line in lines { Log.line(system.unquoted_line(line.text())) }
+  if not lines.is_empty() { @backlog.note_written(Clock.monotonic()) }
 }
 
 fn Collector.report(edit self, receiver: udp.Receiver) {
