@@ -1,19 +1,20 @@
 # Notes
 
 ## Open questions
-1. **Is a message late if it overlaps a part of a hole that's already filled?** We say so: a hole keeps its whole range until it closes, however much of it is filled. So records that a logger sends again with a new export time are written twice, with no `reset` if they lie in an open hole.
-2. **What should give way if the log's reader stalls?** Waiting for it would delay readings (rule 8), and keeping every line would use up memory (rule 6). So once it's 1 MB behind, lines are dropped as they always were, even `gap` lines, and a later line says how many. `missing` still counts those gaps. That's the one exception to rule 7, and a log that goes to a file avoids it.
+1. **With `--merge-ports`, should templates follow a logger to its new port?** We say no. The ticket merges streams and doesn't name templates, and SPEC.md and rule 1 tie a template to its port. So data from a new port is dropped, and shows as missing, until that port sends its templates.
+2. **Should a copy from a new port announce its templates there?** We say no, by rule 2. So if a new port's first templates come in the very bytes that wrote readings from the old port within the window, they count as lost, and the port needs them sent again. A message with only templates is never a copy.
 
 ## Rules that must always hold
-1. One logger's templates never decode, replace or refresh another's. A template belongs to its sending address and port, its receiving address and port, and its observation domain.
+1. One logger's templates never decode, replace or refresh another's. A template belongs to its sending address and port, its receiving address and port, and its observation domain, even with `--merge-ports`.
 2. Data is decoded with the template that was announced last before it in a well-formed message, even within one message. A copy announces nothing. A template that has been replaced is never used again.
 3. A template that isn't refreshed within its lifetime decodes nothing. Sending data doesn't refresh it.
 4. Data with no live template, or with lengths that overrun its set, is counted and never becomes a reading.
 5. Unless its message is malformed, has an overrun or is a copy, every other record is written once, in the order it arrived, and each number in it is what the logger sent times the engineers' scale factor.
 6. No datagram can crash the collector, hang it or use up its memory.
-7. Unless a stream has untracked datagrams, each number that it passes between resets is either covered by a message that was written or, once its hole closes, in exactly one gap. It's never both.
+7. Unless a stream has untracked datagrams, each number that it passes between resets is either covered by a message that was written or, once its hole closes, in exactly one gap. It's never both. The log may lack a gap's line only if its reader falls 1 MB behind: lines are then dropped, a later line says how many, and `missing` still counts the gap.
 8. Only a copy is withheld. Nothing about numbers, silence or room delays or drops a reading.
 9. Room aside, one stream never changes another's copies, gaps or silence.
+10. With `--merge-ports`, streams that would differ only in their sending port are one, so a logger has one set of totals in each domain, however many ports it has used. Without it, each port is a stream of its own.
 
 ## Other rules
 - An overrun drops all of its message's records, even those in other sets, as RFC 7011 (9.1) says. But the message's templates still take over.
@@ -22,7 +23,7 @@
 - A datagram is timed from when it's read, and not from when it arrived. So after the output's reader stalls, its `received` is late, data that arrived in time may find its template expired or its hole closed, and a template that waited lasts longer.
 - Everyone who reaches the port is trusted. Sixteen addresses, which may be forged, can fill the room for templates, and four the room for streams or for recent datagrams.
 - A template's age runs on the steady clock, from when the collector read it. It has expired once its age equals the lifetime.
-- The same link-local IPv6 address on two interfaces is two senders, though they share one address's room for templates, and their readings don't say which interface it was. Any source address is accepted, even `[::]:0`.
+- The same link-local IPv6 address on two interfaces is two senders, even with `--merge-ports`, though they share one address's room for templates, and their readings and lines don't say which interface it was. Any source address is accepted, even `[::]:0`.
 - Data that arrives before its template isn't held for later.
 - Withdrawals are ignored, as RFC 7011 (8.4) says for UDP.
 - An options template isn't used, but it ends any template with the same id. Its data counts as having no template.
@@ -31,6 +32,7 @@
 - A datagram holds exactly one message. A malformed one belongs to no stream. One with an overrun is well-formed, so it can be a stream's first.
 - The window and `--silent-after` run on the steady clock. For those, a message counts from when its readings have been written, so a copy that waited behind a slow write is still a copy. The window has passed once that much time has, and a copy doesn't start it again.
 - Datagrams have the same bytes if they have the same SHA-256.
+- A hole keeps its whole range until it closes, so a message that overlaps a filled part of an open hole is late. Records that a logger sends again with a new export time are written twice, with no `reset` if they lie in an open hole.
 - If the numbers wrap all the way round within the window, a late message fills the newest hole that it lies in.
 - Any well-formed datagram, even a copy, keeps its stream from being forgotten. A forgotten stream's own totals start again from 0, and `counts` keeps what it added.
 - An untracked datagram of a stream that's followed still adds to its `readings` and ends its silence. It only counts for the stream's numbers if it starts at the expected one.
