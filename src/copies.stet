@@ -1,20 +1,20 @@
 // Remembers the datagrams that wrote readings within the window, so as to know their copies.
 import addr { Addr }
 import sha256
+import ./origin { Origin }
 import ./room { Limit, Room }
-import ./udp { Session }
 
 // A digest stands for a datagram's bytes, so that the largest takes no more room than the smallest.
 // It has to be one that nobody can make collide, or a reading could be withheld as a copy.
-pub data Fingerprint { session: Session, digest: [u8; 32] }
+pub data Fingerprint { origin: Origin, digest: [u8; 32] }
 
-pub fn Fingerprint.of(session: Session, datagram: [u8]) -> Fingerprint {
-  claim result.session == session and result.digest == sha256.sha256(datagram)
+pub fn Fingerprint.of(origin: Origin, datagram: [u8]) -> Fingerprint {
+  claim result.origin == origin and result.digest == sha256.sha256(datagram)
 
-  Fingerprint { session, digest: sha256.sha256(datagram) }
+  Fingerprint { origin, digest: sha256.sha256(datagram) }
 }
 
-pub fn Fingerprint.sender(self) -> Addr { @session.exporter.address }
+pub fn Fingerprint.sender(self) -> Addr { @origin.address }
 
 pub data Original { domain: u32, written_at: MonotonicTime }
 
@@ -30,8 +30,7 @@ pub type Copies {
   }
   claim @room.used == @oldest_first.size
   claim every address: Addr {
-    @room.used_by(address)
-      == @oldest_first.count(kept => kept.0.session.exporter.address == address)
+    @room.used_by(address) == @oldest_first.count(kept => kept.0.origin.address == address)
   }
 
 pub fn Copies.new(window: Duration, limit: Limit) -> Copies {

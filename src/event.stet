@@ -1,14 +1,14 @@
 // What's logged about a stream. README.md describes the lines.
 import json
 import ./hole { Gap }
-import ./store { Scope }
+import ./origin { StreamId }
 import ./values
 
 pub data Totals { readings: Int = 0, missing: Int = 0, duplicate: Int = 0, reset: Int = 0 }
 
 pub type Kind = gap(Gap) | reset(expected: u32, sequence: u32) | silent | resumed | stream(Totals)
 
-pub data Event { stream: Scope, kind: Kind }
+pub data Event { stream: StreamId, kind: Kind }
 
 // Forged jumps could take `missing` past 64 bits within weeks, so totals stop there.
 pub fn Totals.add(edit self, kind: Kind) {
@@ -25,8 +25,8 @@ pub fn Totals.add_duplicate(edit self) { @duplicate = @duplicate.saturating_add(
 
 pub fn Event.line(self) -> Text {
   members = json.object()
-    .put("exporter", "{@stream.session.exporter}")
-    .put("collector", "{@stream.session.collector}")
+    .put("exporter", @stream.origin.exporter())
+    .put("collector", "{@stream.origin.collector}")
     .put("domain", @stream.domain)
   (word, all) = match @kind {
     :gap(gap) => (

@@ -1,3 +1,4 @@
+import ./origin { Origin }
 import ./wire { export_time, session_of }
 
 test "each line is a word, and then JSON that begins with its stream" {
@@ -16,7 +17,8 @@ test "each line is a word, and then JSON that begins with its stream" {
       `,"readings":1,"missing":2,"duplicate":3,"reset":4}`,
     ),
   )
-  expect Event { stream: Scope { session: session_of("[::1]:5000"), domain: 7 }, kind }.line()
+  origin = Origin.of(session_of("[::1]:5000"))
+  expect Event { stream: StreamId { origin, domain: 7 }, kind }.line()
     == word + ` {"exporter":"[::1]:5000","collector":"10.0.0.1:4739","domain":7` + rest
 }
 

@@ -12,6 +12,7 @@ import ./counts { Counts }
 import ./decoder
 import ./dictionary { Dictionary }
 import ./event { Event }
+import ./origin { Origin }
 import ./output
 import ./problem { Problem }
 import ./readings
@@ -124,7 +125,7 @@ fn Collector.handle(edit self, session: udp.Session, datagram: [u8]) {
   claim Streams.take_copy.calls.size == 1
   claim before Streams.take_copy(streams, fingerprint, now) {
     identical(streams, old @streams)
-      and fingerprint == Fingerprint.of(session, datagram)
+      and fingerprint == Fingerprint.of(Origin.of(session), datagram)
       and last Clock.monotonic returned now
   }
 
@@ -179,7 +180,7 @@ fn Collector.handle(edit self, session: udp.Session, datagram: [u8]) {
   // It's then followed once, as covering just the readings that were printed.
   claim Streams.follow.calls.size == if succeeds and readings.of called { 1 } else { 0 }
   claim before Streams.follow(_, fingerprint, header, count, now) {
-    fingerprint == Fingerprint.of(session, datagram)
+    fingerprint == Fingerprint.of(Origin.of(session), datagram)
       and (last decoder.decode returned decoded and header == decoded.header)
       and (last readings.of returned written
         and count == written.count
@@ -188,7 +189,7 @@ fn Collector.handle(edit self, session: udp.Session, datagram: [u8]) {
   }
 
   @counts.add_datagram()
-  fingerprint = Fingerprint.of(session, datagram)
+  fingerprint = Fingerprint.of(Origin.of(session), datagram)
   if @streams.take_copy(fingerprint, Clock.monotonic()) {
     @counts.add_duplicate()
     return

@@ -1,12 +1,12 @@
-// Follows each stream, which is one session and observation domain, and finds what to log about it.
+// Follows each stream, which is one origin and observation domain, and finds what to log about it.
 import addr { Addr }
 import ./copies { Copies, Fingerprint, Original }
 import ./event { Event, Kind, Totals }
 import ./hole { Gap }
 import ./message { Header }
 import ./numbers { Numbers }
+import ./origin { StreamId }
 import ./room { Limit, Room }
-import ./store { Scope }
 
 const forget_after = 24h
 
@@ -35,7 +35,7 @@ type Stream {
 pub type Streams {
   silent_after: Duration,
   copies: Copies,
-  entries: Map<Scope, Stream> = Map(),
+  entries: Map<StreamId, Stream> = Map(),
   room: Room,
 }
   // These are README.md's limits, which hold whatever limits it's given.
@@ -45,7 +45,7 @@ pub type Streams {
   claim @room.used == @entries.size
   claim every address: Addr {
     @room.used_by(address)
-      == @entries.entry_list().count(kept => kept.key.session.exporter.address == address)
+      == @entries.entry_list().count(kept => kept.key.origin.address == address)
   }
 
 pub data Followed { is_tracked: Bool, events: List<Event> }
@@ -70,13 +70,13 @@ pub fn Streams.take_copy(edit self, datagram: Fingerprint, now: MonotonicTime) -
 
   // A copy doesn't start the window again, or change any stream's numbers or silence.
   claim identical(@copies, old @copies)
-  claim every scope: Scope {
-    @entries.get(scope).map(stream => stream.progress())
-      == (old @entries).get(scope).map(stream => stream.progress())
+  claim every id: StreamId {
+    @entries.get(id).map(stream => stream.progress())
+      == (old @entries).get(id).map(stream => stream.progress())
   }
 
   original = @copies.original_of(datagram, now) else return false
-  if edit @entries.get(Scope { session: datagram.session, domain: original.domain })
+  if edit @entries.get(StreamId { origin: datagram.origin, domain: original.domain })
       is some(stream) {
     stream.heard_at = now
     stream.totals.add_duplicate()
@@ -94,8 +94,8 @@ pub fn Streams.follow(
   now: MonotonicTime,
 ) -> Followed {
   // Room aside, a message changes nothing but its own stream.
-  spec own = Scope { session: datagram.session, domain: header.domain }
-  claim every other: Scope {
+  spec own = StreamId { origin: datagram.origin, domain: header.domain }
+  claim every other: StreamId {
     other == own or @entries.get(other) == (old @entries).get(other)
   }
 
@@ -112,18 +112,18 @@ pub fn Streams.follow(
   }
 
   // It's only untracked if the room is full, in all or for its address.
-  spec sender = datagram.session.exporter.address
+  spec sender = datagram.origin.address
   claim result.is_tracked
     or (not @entries.has(own) and @room.is_full_for(sender))
     or (readings > 0 and @copies.room.is_full_for(sender))
 
-  scope = Scope { session: datagram.session, domain: header.domain }
-  if not @entries.has(scope) {
+  id = StreamId { origin: datagram.origin, domain: header.domain }
+  if not @entries.has(id) {
     if not @room.reserve(datagram.sender()) { return Followed { is_tracked: false, events: [] } }
-    @entries[scope] = Stream { numbers: Numbers.new(header), heard_at: now, written_at: now }
+    @entries[id] = Stream { numbers: Numbers.new(header), heard_at: now, written_at: now }
   }
 
-  edit stream = @entries[scope]
+  edit stream = @entries[id]
   stream.heard_at = now
   if readings == 0 { return Followed { is_tracked: true, events: [] } }
 
@@ -138,22 +138,22 @@ pub fn Streams.follow(
     }
   }
 
-  Followed { is_tracked, events: stream.tally(scope, found) }
+  Followed { is_tracked, events: stream.tally(id, found) }
 }
 
 // Does what has come due by now.
 pub fn Streams.sweep(edit self, now: MonotonicTime) -> List<Event> {
   @copies.remove_expired(now)
-  var events = List<Event>(), forgotten = List<Scope>()
-  for scope, edit stream in @entries {
+  var events = List<Event>(), forgotten = List<StreamId>()
+  for id, edit stream in @entries {
     var found = kinds_of(stream.numbers.close_due(@copies.window, now))
     if stream.falls_silent(@silent_after, now) { found.push(:silent) }
-    events.append(stream.tally(scope, found))
-    if stream.is_silent and now - stream.heard_at >= forget_after { forgotten.push(scope) }
+    events.append(stream.tally(id, found))
+    if stream.is_silent and now - stream.heard_at >= forget_after { forgotten.push(id) }
   }
 
-  for scope in forgotten {
-    if @entries.swap_remove(scope) is not none { @room.release(scope.session.exporter.address) }
+  for id in forgotten {
+    if @entries.swap_remove(id) is not none { @room.release(id.origin.address) }
   }
 
   events
@@ -161,15 +161,15 @@ pub fn Streams.sweep(edit self, now: MonotonicTime) -> List<Event> {
 
 pub fn Streams.close_holes(edit self) -> List<Event> {
   var events = List<Event>()
-  for scope, edit stream in @entries {
-    events.append(stream.tally(scope, kinds_of(stream.numbers.close_all())))
+  for id, edit stream in @entries {
+    events.append(stream.tally(id, kinds_of(stream.numbers.close_all())))
   }
 
   events
 }
 
 pub fn Streams.totals(self) -> List<Event> {
-  @entries.map((scope, stream) => Event { stream: scope, kind: :stream(stream.totals) })
+  @entries.map((id, stream) => Event { stream: id, kind: :stream(stream.totals) })
 }
 
 fn kinds_of(gaps: [Gap]) -> List<Kind> { gaps.map(gap => Kind.gap(gap)) }
@@ -202,7 +202,7 @@ fn Stream.add_readings(
 }
 
 // Adds what was found to the stream's totals, and returns it to be logged.
-fn Stream.tally(edit self, scope: Scope, found: [Kind]) -> List<Event> {
+fn Stream.tally(edit self, id: StreamId, found: [Kind]) -> List<Event> {
   for kind in found { @totals.add(kind) }
-  found.map(kind => Event { stream: scope, kind })
+  found.map(kind => Event { stream: id, kind })
 }

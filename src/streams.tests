@@ -1,3 +1,4 @@
+import ./origin { Origin }
 import ./wire { session_of }
 
 // Some streams, and the time at which they get their next message.
@@ -9,7 +10,7 @@ fn Bench.new(limits: Limits = Limits {}, silent_after: Duration = 5m) -> Bench {
 
 // Returns each event's word, and "copy" or "untracked" if the message is one.
 fn Bench.send(edit self, exporter: Str, sequence: u32, readings: Size) -> List<Text> {
-  datagram = Fingerprint.of(session_of(exporter), "{sequence} {readings}")
+  datagram = Fingerprint.of(Origin.of(session_of(exporter)), "{sequence} {readings}")
   if @streams.take_copy(datagram, @now) { return ["copy"] }
   followed =
     @streams.follow(datagram, Header { export_time: 0, sequence, domain: 1 }, readings, @now)

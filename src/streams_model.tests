@@ -5,7 +5,7 @@ import ./copies { Fingerprint }
 import ./event { Event, Kind, Totals }
 import ./hole { Gap }
 import ./message { Header }
-import ./store { Scope }
+import ./origin { Origin, StreamId }
 import ./streams { Streams }
 import ./wire { session_of }
 
@@ -112,8 +112,8 @@ fn Model.totals(self) -> Totals {
 }
 
 fn Source.kinds_in(self, events: [Event]) -> List<Kind> {
-  scope = Scope { session: session_of(@exporter), domain: @domain }
-  events.filter(event => event.stream == scope).map(event => event.kind)
+  id = StreamId { origin: Origin.of(session_of(@exporter)), domain: @domain }
+  events.filter(event => event.stream == id).map(event => event.kind)
 }
 
 test "each stream's copies, gaps and silence are those of a model of it alone" (steps: List<Step>) {
@@ -143,7 +143,7 @@ test "each stream's copies, gaps and silence are those of a model of it alone" (
 
     latest[source] = sent
     first = Model { expected: sent.offset, expected_since: sent.export_time, last_reading: second }
-    datagram = Fingerprint.of(session_of(source.exporter), "{source.domain} {sent}")
+    datagram = Fingerprint.of(Origin.of(session_of(source.exporter)), "{source.domain} {sent}")
     is_copy = real.take_copy(datagram, now)
     expect is_copy == models.get_or_insert(source, first).receive(sent, second)
     if is_copy { continue }
