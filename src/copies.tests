@@ -3,7 +3,7 @@ import ./wire { session_of }
 const plenty: Limit = Limit { total: 9, per_address: 9 }
 
 fn sent(bytes: Str, exporter: Str = "10.0.0.7:5000") -> Fingerprint {
-  Fingerprint.of(Origin.of(session_of(exporter)), bytes)
+  Fingerprint.of(Origin.of(session_of(exporter), merge_ports: false), bytes)
 }
 
 fn at(time: MonotonicTime) -> Original { Original { domain: 1, written_at: time } }

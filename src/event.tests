@@ -17,7 +17,7 @@ test "each line is a word, and then JSON that begins with its stream" {
       `,"readings":1,"missing":2,"duplicate":3,"reset":4}`,
     ),
   )
-  origin = Origin.of(session_of("[::1]:5000"))
+  origin = Origin.of(session_of("[::1]:5000"), merge_ports: false)
   expect Event { stream: StreamId { origin, domain: 7 }, kind }.line()
     == word + ` {"exporter":"[::1]:5000","collector":"10.0.0.1:4739","domain":7` + rest
 }

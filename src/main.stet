@@ -45,11 +45,13 @@ data Options is cli.Cli {
   template_lifetime: Period = 30m,  // how long a template lasts unless it's sent again
   reorder_window: Window = 10s,  // how long to wait for a late message, and to watch for a copy
   silent_after: Period = 5m,  // how long a stream may go without a reading before that's logged
+  merge_ports: Bool,  // follow a logger as one stream, whichever port it sends from
 }
 
 // One task owns all of this, and handles datagrams in the order that they arrive.
 type Collector {
   fields: Dictionary,
+  merge_ports: Bool,
   templates: Store,
   streams: Streams,
   counts: Counts = Counts.new(),
@@ -125,7 +127,7 @@ fn Collector.handle(edit self, session: udp.Session, datagram: [u8]) {
   claim Streams.take_copy.calls.size == 1
   claim before Streams.take_copy(streams, fingerprint, now) {
     identical(streams, old @streams)
-      and fingerprint == Fingerprint.of(Origin.of(session), datagram)
+      and fingerprint == Fingerprint.of(Origin.of(session, old @merge_ports), datagram)
       and last Clock.monotonic returned now
   }
 
@@ -180,7 +182,7 @@ fn Collector.handle(edit self, session: udp.Session, datagram: [u8]) {
   // It's then followed once, as covering just the readings that were printed.
   claim Streams.follow.calls.size == if succeeds and readings.of called { 1 } else { 0 }
   claim before Streams.follow(_, fingerprint, header, count, now) {
-    fingerprint == Fingerprint.of(Origin.of(session), datagram)
+    fingerprint == Fingerprint.of(Origin.of(session, old @merge_ports), datagram)
       and (last decoder.decode returned decoded and header == decoded.header)
       and (last readings.of returned written
         and count == written.count
@@ -189,7 +191,7 @@ fn Collector.handle(edit self, session: udp.Session, datagram: [u8]) {
   }
 
   @counts.add_datagram()
-  fingerprint = Fingerprint.of(Origin.of(session), datagram)
+  fingerprint = Fingerprint.of(Origin.of(session, @merge_ports), datagram)
   if @streams.take_copy(fingerprint, Clock.monotonic()) {
     @counts.add_duplicate()
     return
@@ -264,6 +266,7 @@ fn main() {
   options = cli.read<Options>("collector")
   var collector = Collector {
     fields: load_fields(options.fields.path()),
+    merge_ports: options.merge_ports,
     templates: Store.new(options.template_lifetime),
     streams: Streams.new(options.reorder_window, options.silent_after),
   }

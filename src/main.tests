@@ -41,8 +41,8 @@ const strain_template: List<u8> = template_set(256, [vendor_field(1, 2)])
 const heat_template: List<u8> = template_set(256, [vendor_field(2, 2)])
 const seven: List<u8> = set_of(256, [0, 7])
 
-test "loggers and domains that use the same template id don't mix" {
-  with_collector(() => {
+test "loggers and domains that use the same template id don't mix, even if ports are merged" {
+  with_collector(each("", "--merge-ports").words().list(), () => {
     expect send("north", [strain_template, seven]) == [`{"strain":3.5}`]
     expect send("south", [seven]).is_empty()
     expect send("north", [seven], domain: 2).is_empty()
@@ -214,6 +214,26 @@ test "a copy doesn't refresh its template" {
   })
 }
 
+test "a copy from a merged port announces no template there" {
+  with_collector(["--merge-ports"], () => {
+    since = checkpoint()
+    for logger in ["north", "south"] { send_bytes(logger, message_of([strain_template, seven])) }
+    expect values_since(since).size == 1 and send("south", [seven]).is_empty()
+    expect send("south", [strain_template, seven]).size == 1
+  })
+}
+
+test "a problem's line names its own sender's port, even if ports are merged" {
+  with_collector(["--merge-ports"], () => {
+    _ = send("north", [strain_template, seven])
+    since = checkpoint()
+    _ = send("south", [seven])
+    _ = send("south", [strain_template, seven])
+    south = json.parse(since.output()).at("exporter").text()
+    expect south.starts_with("127.0.0.1:") and since.was_logged("from {south}: dropped a data set")
+  })
+}
+
 // Returns the first word of each line that was logged about a stream or the totals.
 fn words_since(since: Checkpoint) -> List<Text> {
   since.log_lines().filter(line => line.ends_with("}")).map(line => copy line.cut(' ').0)
@@ -237,6 +257,24 @@ test "a gap is logged within a second of its window, and each stream just before
     send_sigterm()
     expect words_since(last) == ["gap", "stream", "stream", "counts"]
     expect latest_count(last, "missing") == 6
+  })
+}
+
+test "merged ports that send at the same time are one stream, and write each message once" {
+  with_collector(["--merge-ports"], () => {
+    since = checkpoint()
+    simulate(only: [], () => {
+      _ = tasks.map(["north", "south"], logger => {
+        send_bytes(logger, message_of([strain_template]))
+        for sequence in [0, 2, 1] {
+          send_bytes(logger, message_of([seven], sequence: u32(sequence)))
+        }
+      })
+    })
+
+    send_sigterm()
+    expect values_since(since).size == 3 and words_since(since) == ["stream", "counts"]
+    expect latest_count(since, "duplicate") == 3
   })
 }
 

@@ -3,18 +3,26 @@ import addr { Addr, Endpoint }
 import ./udp { Session }
 
 // What a stream takes from the session of each of its datagrams.
-pub data Origin { address: Addr, port: u16, zone: u32, collector: Endpoint }
+pub data Origin {
+  address: Addr,
+  port: u16?,  // none if the address's ports are merged
+  zone: u32,
+  collector: Endpoint,
+}
 
 pub data StreamId { origin: Origin, domain: u32 }
 
-pub fn Origin.of(session: Session) -> Origin {
+pub fn Origin.of(session: Session, merge_ports: Bool) -> Origin {
   Origin {
     address: session.exporter.address,
-    port: session.exporter.port,
+    port: if merge_ports { none } else { session.exporter.port },
     zone: session.zone,
     collector: session.collector,
   }
 }
 
 // How the log names the sender.
-pub fn Origin.exporter(self) -> Text { "{Endpoint { address: @address, port: @port }}" }
+pub fn Origin.exporter(self) -> Text {
+  port = @port else return "{@address}"
+  "{Endpoint { address: @address, port }}"
+}

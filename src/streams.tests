@@ -2,7 +2,7 @@ import ./origin { Origin }
 import ./wire { session_of }
 
 // Some streams, and the time at which they get their next message.
-type Bench { streams: Streams, now: MonotonicTime }
+type Bench { streams: Streams, now: MonotonicTime, merge_ports: Bool = false }
 
 fn Bench.new(limits: Limits = Limits {}, silent_after: Duration = 5m) -> Bench {
   Bench { streams: Streams.new(10s, silent_after, limits), now: Clock.monotonic() }
@@ -10,7 +10,7 @@ fn Bench.new(limits: Limits = Limits {}, silent_after: Duration = 5m) -> Bench {
 
 // Returns each event's word, and "copy" or "untracked" if the message is one.
 fn Bench.send(edit self, exporter: Str, sequence: u32, readings: Size) -> List<Text> {
-  datagram = Fingerprint.of(Origin.of(session_of(exporter)), "{sequence} {readings}")
+  datagram = Fingerprint.of(Origin.of(session_of(exporter), @merge_ports), "{sequence} {readings}")
   if @streams.take_copy(datagram, @now) { return ["copy"] }
   followed =
     @streams.follow(datagram, Header { export_time: 0, sequence, domain: 1 }, readings, @now)
@@ -46,6 +46,19 @@ test "a stream with no room is untracked, and leaves room for other addresses" {
   expect bench.send("10.0.0.8:1", 0, 1).is_empty()
   expect bench.send("10.0.0.9:1", 0, 1) == ["untracked"]
   expect bench.send(north, 0, 1) == ["copy"]
+}
+
+test "merged ports take one stream's room, and have one set of totals" {
+  var bench = Bench.new(Limits { streams: Limit { total: 2, per_address: 1 } })
+  bench.merge_ports = true
+  for port in 0..100 {
+    expect bench.send("10.0.0.7:{port}", u32(port), 1).is_empty()
+  }
+
+  expect bench.send(north, 99, 1) == ["copy"]
+  expect bench.streams.totals().map(event => event.kind)
+    == [:stream(Totals { readings: 100, duplicate: 1 })]
+  expect bench.send("10.0.0.8:1", 0, 1).is_empty()
 }
 
 test "datagrams with no room cause no gap if they're in order, and hide none if they aren't" {

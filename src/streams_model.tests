@@ -22,6 +22,11 @@ table Source   | exporter: Str   | domain: u32 {
   other_domain | "10.0.0.7:5000" | 2
 }
 
+// With --merge-ports, streams that would differ only in their sending port are one.
+fn Source.stream(self, merge_ports: Bool) -> Source {
+  if merge_ports and self is :other_port { :usual } else { self }
+}
+
 data Sent { offset: Offset, readings: Few, export_time: Few }
 type Step = send(Source, Sent) | send_again(Source) | wait(Few) | sweep
 
@@ -111,12 +116,13 @@ fn Model.totals(self) -> Totals {
   }
 }
 
-fn Source.kinds_in(self, events: [Event]) -> List<Kind> {
-  id = StreamId { origin: Origin.of(session_of(@exporter)), domain: @domain }
+fn Source.kinds_in(self, events: [Event], merge_ports: Bool) -> List<Kind> {
+  id = StreamId { origin: Origin.of(session_of(@exporter), merge_ports), domain: @domain }
   events.filter(event => event.stream == id).map(event => event.kind)
 }
 
 test "each stream's copies, gaps and silence are those of a model of it alone" (steps: List<Step>) {
+  merge_ports = each(false, true)
   start = Clock.monotonic()
   var real = Streams.new(1s * window_seconds, 1s * silent_seconds), events = List<Event>()
   var models = Map<Source, Model>(), latest = Map<Source, Sent>(), second = 0
@@ -124,7 +130,7 @@ test "each stream's copies, gaps and silence are those of a model of it alone" (
     now = start + 1s * second
     (source, sent) = match step {
       :send(source, sent) => (source, sent)
-      :send_again(source) => (source, copy (latest.get(source) else continue))
+      :send_again(source) => (source, copy (latest.get(source.stream(merge_ports)) else continue))
       :wait(seconds) => {
         second += seconds
         continue
@@ -134,18 +140,20 @@ test "each stream's copies, gaps and silence are those of a model of it alone" (
         for source, edit model in models {
           model.close(second - window_seconds)
           model.notice_silence(second)
-          expect source.kinds_in(events) == model.logged
+          expect source.kinds_in(events, merge_ports) == model.logged
         }
 
         continue
       }
     }
 
-    latest[source] = sent
+    stream = source.stream(merge_ports)
+    latest[stream] = sent
     first = Model { expected: sent.offset, expected_since: sent.export_time, last_reading: second }
-    datagram = Fingerprint.of(Origin.of(session_of(source.exporter)), "{source.domain} {sent}")
+    origin = Origin.of(session_of(source.exporter), merge_ports)
+    datagram = Fingerprint.of(origin, "{source.domain} {sent}")
     is_copy = real.take_copy(datagram, now)
-    expect is_copy == models.get_or_insert(source, first).receive(sent, second)
+    expect is_copy == models.get_or_insert(stream, first).receive(sent, second)
     if is_copy { continue }
 
     header = Header {
@@ -157,13 +165,13 @@ test "each stream's copies, gaps and silence are those of a model of it alone" (
     followed = real.follow(datagram, header, sent.readings, now)
     expect followed.is_tracked
     events.append(followed.events)
-    expect source.kinds_in(events) == models[source].logged
+    expect source.kinds_in(events, merge_ports) == models[stream].logged
   }
 
   events.append(real.close_holes())
   events.append(real.totals())
   for source, edit model in models {
     model.close(second)
-    expect source.kinds_in(events) == model.logged + [:stream(model.totals())]
+    expect source.kinds_in(events, merge_ports) == model.logged + [:stream(model.totals())]
   }
 }
