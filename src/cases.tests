@@ -7,15 +7,15 @@ import ./wire { export_time, message_of, set_of, template_set, variable, vendor_
 
 with scenarios
 
-const fields_file = """
+pub const fields_file = """
   enterprise,id,name,type,scale
   32473,1,gauge,string,
   32473,2,microstrain,signed32,0.01
   32473,3,temperature_c,signed16,0.1
   """
 
-const half_past_nine: u32 = export_time + 34_200
-const strain_template: List<u8> = template_set(256, [vendor_field(2, 4)])
+pub const half_past_nine: u32 = export_time + 34_200
+pub const strain_template: List<u8> = template_set(256, [vendor_field(2, 4)])
 const gauge_template: List<u8> = template_set(257, [vendor_field(1, variable)])
 
 type Case { domain: u32, since: Checkpoint, port: Str = "first" }
