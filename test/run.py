@@ -293,6 +293,23 @@ def test_one_address_leaves_room_for_another():
         assert len(gaps) == 95_001 and (gaps[-1]["first"], gaps[-1]["count"]) == (1, 4)
 
 
+def test_merged_ports_take_the_room_of_one_stream():
+    # That's more ports than an address has room for streams. The system picks them, and may repeat.
+    ports, sent = set(), 0
+    with Collector(options=["--merge-ports"]) as collector:
+        while len(ports) < 6000:
+            with socket.socket(socket.AF_INET, socket.SOCK_DGRAM) as logger:
+                logger.sendto(numbered(sent), ("127.0.0.1", PORT))
+                port = logger.getsockname()[1]
+            assert collector.read()["exporter"] == f"127.0.0.1:{port}"
+            ports.add(port)
+            sent += 1
+        assert collector.stop()[1]["untracked"] == 0
+        assert collector.logged("stream") == [{
+            "exporter": "127.0.0.1", "collector": f"127.0.0.1:{PORT}", "domain": 1,
+            "readings": sent, "missing": 0, "duplicate": 0, "reset": 0}]
+
+
 def test_a_stalled_log_holds_up_no_reading():
     with Collector() as collector:
         collector.may_read_log.clear()
