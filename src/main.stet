@@ -123,6 +123,9 @@ fn Collector.keep_up(edit self, now: MonotonicTime) -> MonotonicTime {
 }
 
 fn Collector.handle(edit self, session: udp.Session, datagram: [u8]) {
+  // No datagram changes how later ones are sorted into streams.
+  claim @merge_ports == old @merge_ports
+
   // A copy prints nothing, announces no template and counts as no problem.
   claim Streams.take_copy.calls.size == 1
   claim before Streams.take_copy(streams, fingerprint, now) {
