@@ -323,7 +323,8 @@ def test_a_stalled_log_holds_up_no_reading():
 
 def add_one_reading(output):
     """Runs the collector for one reading, as with `>> output`, and returns the whole file."""
-    with Collector(output=output) as collector:
+    # The file is opened afresh, or else seeking here would move where the collector writes.
+    with open(output.name, "ab") as appending, Collector(output=appending) as collector:
         collector.send(STRAIN_TEMPLATE, set_of(256, b"\x07"))
         while True:
             output.seek(0)
@@ -335,7 +336,7 @@ def add_one_reading(output):
 
 
 def test_a_restart_after_a_full_disk_writes_whole_lines():
-    with tempfile.TemporaryFile("a+b", buffering=0, dir=".") as output:
+    with tempfile.NamedTemporaryFile(buffering=0, dir=".") as output:
         with Collector(output=output) as collector:
             # A limit on the file's size stands in for a full disk.
             resource.prlimit(collector.process.pid, resource.RLIMIT_FSIZE, (300, 300))
@@ -349,7 +350,7 @@ def test_a_restart_after_a_full_disk_writes_whole_lines():
 def test_wherever_a_run_ended_the_next_keeps_its_bytes_and_starts_a_line():
     earlier = b'{"values":{"gauge":"\xc2\xb5"}}\n' * 2
     for size in range(len(earlier) + 1):
-        with tempfile.TemporaryFile("a+b", buffering=0, dir=".") as output:
+        with tempfile.NamedTemporaryFile(buffering=0, dir=".") as output:
             output.write(earlier[:size])
             *kept, added = add_one_reading(output).splitlines()
             assert kept == earlier[:size].splitlines(), f"cut after {size} bytes"
