@@ -40,11 +40,11 @@ def message(*sets, domain=1, sequence=None):
 
 
 class Collector:
-    def __init__(self, host="127.0.0.1", output=subprocess.PIPE, options=()):
+    def __init__(self, host="127.0.0.1", output=subprocess.PIPE, log=subprocess.PIPE, options=()):
         self.process = subprocess.Popen(
             [os.environ["PROGRAM"], "--listen", f"{host}:{PORT}", "--fields", fields_file.name,
              *options],
-            stdout=output, stderr=subprocess.PIPE, text=True)
+            stdout=output, stderr=log, text=True)
         self.logger = socket.socket(socket.AF_INET, socket.SOCK_DGRAM)
 
     def __enter__(self):
@@ -84,9 +84,12 @@ class Collector:
         """Waits for the end, and returns the unread lines and the last counts."""
         pipe = self.process.stdout
         lines = pipe.readlines() if pipe and not pipe.closed else []
-        self.log_reader.join()
+        self.finish_log()
         assert self.process.wait() == exit_code, self.log
         return lines, self.logged("counts")[-1]
+
+    def finish_log(self):
+        self.log_reader.join()
 
     def logged(self, word):
         return [json.loads(line[len(word):]) for line in self.log if line.startswith(word + " {")]
@@ -94,6 +97,27 @@ class Collector:
     def stop(self):
         self.process.terminate()
         return self.finish(0)
+
+
+class CollectorWithLogFile(Collector):
+    """Runs as with `2>> collector.log`, for a test that needs every line of a long burst. On a busy
+    machine, a pipe's reader can fall 1 MB behind, and then lines are dropped."""
+
+    def __init__(self, options):
+        self.log_file = tempfile.NamedTemporaryFile("r", dir=".")
+        with open(self.log_file.name, "a") as appending:
+            super().__init__(log=appending, options=options)
+
+    def __enter__(self):
+        while not (first_line := self.log_file.readline()):
+            time.sleep(0.001)
+        assert first_line.startswith("listening on")
+        return self
+
+    def finish_log(self):
+        self.process.wait()
+        with self.log_file:
+            self.log = self.log_file.readlines()
 
 
 STRAIN_TEMPLATE = set_of(2, template(256, [(2, 1)]))
@@ -270,7 +294,7 @@ def numbered(sequence, domain=1):
 def test_a_thousand_streams_for_a_whole_window_lose_no_gap():
     # This is ten seconds at 5,000 a second, and each datagram but a stream's first opens a hole.
     messages = [numbered(2 * turn, domain) for turn in range(50) for domain in range(1000)]
-    with Collector(options=["--reorder-window", "1m"]) as collector:
+    with CollectorWithLogFile(["--reorder-window", "1m"]) as collector:
         collector.send_all(messages)
         counts = collector.stop()[1]
         assert counts["untracked"] == 0 and counts["missing"] == 49_000
@@ -283,7 +307,7 @@ def test_one_address_leaves_room_for_another():
     # It fills its share of streams, and then of datagrams, with each of which it splits one hole.
     messages = [numbered(0, domain) for domain in range(5001)]
     messages += [numbered(1_000_000)] + [numbered(2 * turn) for turn in range(95_001, 0, -1)]
-    with Collector(options=["--reorder-window", "1m"]) as collector, \
+    with CollectorWithLogFile(["--reorder-window", "1m"]) as collector, \
             socket.socket(socket.AF_INET, socket.SOCK_DGRAM) as other:
         collector.send_all(messages)
         other.bind(("127.0.0.2", 0))
