@@ -1,8 +1,7 @@
 # Notes
 
 ## Open questions
-1. **With `--merge-ports`, should templates follow a logger to its new port?** We say no. The ticket merges streams and doesn't name templates, and SPEC.md and rule 1 tie a template to its port. So data from a new port is dropped, and shows as missing, until that port sends its templates.
-2. **Should a copy from a new port announce its templates there?** We say no, by rule 2. So if a new port's first templates come in the very bytes that wrote readings from the old port within the window, they count as lost, and the port needs them sent again. A message with only templates is never a copy.
+None.
 
 ## Rules that must always hold
 1. One logger's templates never decode, replace or refresh another's. A template belongs to its sending address and port, its receiving address and port, and its observation domain, even with `--merge-ports`.
@@ -15,6 +14,7 @@
 8. Only a copy is withheld. Nothing about numbers, silence or room delays or drops a reading.
 9. Room aside, one stream never changes another's copies, gaps or silence.
 10. With `--merge-ports`, streams that would differ only in their sending port are one, so a logger has one set of totals in each domain, however many ports it has used. Without it, each port is a stream of its own.
+11. Templates don't follow a logger to its new port, and a copy from a new port announces nothing there.
 
 ## Other rules
 - An overrun drops all of its message's records, even those in other sets, as RFC 7011 (9.1) says. But the message's templates still take over.
