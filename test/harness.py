@@ -15,6 +15,7 @@ PORT = int(os.environ["PORT"])
 FIELDS = """enterprise,id,name,type,scale
 32473,1,gauge,string,
 32473,2,microstrain,signed32,0.01
+32473,3,temperature_c,signed16,0.1
 """
 FIELDS_PATH = "fields.csv"
 numbers = itertools.count()
@@ -34,6 +35,23 @@ def message(*sets, domain=1, sequence=None):
     body = b"".join(sets)
     sequence = next(numbers) if sequence is None else sequence
     return struct.pack(">HHIII", 10, 16 + len(body), int(time.time()), sequence, domain) + body
+
+
+def announcement(sequence, domain=1):
+    """The tickets' T, which announces template 256 as a 4-byte microstrain."""
+    return message(set_of(2, template(256, [(2, 4)])), domain=domain, sequence=sequence)
+
+
+def records(sequence, count, domain=1):
+    """The tickets' D(s, n)."""
+    return message(set_of(256, struct.pack(">i", 100) * count), domain=domain, sequence=sequence)
+
+
+def wait_until(condition, seconds=20):
+    deadline = time.monotonic() + seconds
+    while not condition():
+        assert time.monotonic() < deadline, "what was waited for didn't happen"
+        time.sleep(0.005)
 
 
 class Collector:
