@@ -31,6 +31,9 @@ claim never uses Streams.follow except [Collector.handle]
 claim never uses Store.put except [decoder.decode]
 claim never uses Store.remove except [decoder.decode, Store.remove_expired]
 
+// The library's log may wait for a terminal, and datagrams would be lost meanwhile.
+claim never uses Log except [cli.read]
+
 const report_interval = 1m
 const sweep_interval = 250ms
 
