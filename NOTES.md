@@ -10,11 +10,12 @@ None.
 4. Data with no live template, or with lengths that overrun its set, is counted and never becomes a reading.
 5. Unless its message is malformed, has an overrun or is a copy, every other record is written once, in the order it arrived, and each number in it is what the logger sent times the engineers' scale factor.
 6. No datagram can crash the collector, hang it or use up its memory.
-7. Unless a stream has untracked datagrams, each number that it passes between resets is either covered by a message that was written or, once its hole closes, in exactly one gap. It's never both. The log may lack a gap's line only if its reader falls 1 MB behind: lines are then dropped, a later line says how many, and `missing` still counts the gap.
+7. Unless a stream has untracked datagrams, each number that it passes between resets is either covered by a message that was written or, once its hole closes, in exactly one gap. It's never both. The log may lack a gap's line only if it's slow, paused or failed. If it takes lines again, one says how many were dropped, and `missing` still counts the gap.
 8. Only a copy is withheld. Nothing about numbers, silence or room delays or drops a reading.
 9. Room aside, one stream never changes another's copies, gaps or silence.
 10. With `--merge-ports`, streams that would differ only in their sending port are one, so a logger has one set of totals in each domain, however many ports it has used. Without it, each port is a stream of its own.
 11. Templates don't follow a logger to its new port, and a copy from a new port announces nothing there.
+12. A slow, paused or failed log never costs a reading. One that keeps up gets every line on time.
 
 ## Other rules
 - An overrun drops all of its message's records, even those in other sets, as RFC 7011 (9.1) says. But the message's templates still take over.
@@ -46,5 +47,5 @@ None.
 - In the fields file, each name and each enterprise and id appears once, a name has no `/` or `#`, and a scale isn't 0. Extra columns are ignored, but no two columns may have the same name. It's only read at startup.
 - If the output's reader is slow, the collector waits for it, and datagrams that overflow the system's buffer count as `lost`. Nothing is logged during that wait.
 - A shutdown finishes the message in hand, and drops those still waiting, which no total counts. If the reader doesn't take that message within about 7 seconds, the last line may be cut short, and the exit code is 1.
-- A shutdown waits about 5 seconds for a log reader that has stalled, and then drops its lines.
+- A log line that a failure cut short counts as dropped. The log then starts a new line, which leaves an empty one if nothing was cut.
 - If the output is a file whose last line was cut short, as by a full disk, the collector ends that line as it starts, and leaves it there. If it can't read the file, it logs that and carries on.

@@ -3,15 +3,14 @@ import cli
 import io
 import net
 import serving
-import system
 import tasks
 import server/config
-import ./backlog { Backlog }
 import ./copies { Fingerprint }
 import ./counts { Counts }
 import ./decoder
 import ./dictionary { Dictionary }
 import ./event { Event }
+import ./logbook { Logbook }
 import ./origin { Origin }
 import ./output
 import ./problem { Problem }
@@ -30,9 +29,6 @@ claim never uses decoder.decode except [Collector.handle]
 claim never uses Streams.follow except [Collector.handle]
 claim never uses Store.put except [decoder.decode]
 claim never uses Store.remove except [decoder.decode, Store.remove_expired]
-
-// The library's log may wait for a terminal, and datagrams would be lost meanwhile.
-claim never uses Log except [cli.read]
 
 const report_interval = 1m
 const sweep_interval = 250ms
@@ -57,8 +53,8 @@ type Collector {
   merge_ports: Bool,
   templates: Store,
   streams: Streams,
+  logbook: Logbook,
   counts: Counts = Counts.new(),
-  backlog: Backlog = Backlog.new(),
   next_sweep: MonotonicTime = MonotonicTime.distant_past(),
 }
 
@@ -106,23 +102,26 @@ fn Collector.collect_until(edit self, receiver: udp.Receiver, deadline: Monotoni
   claim Collector.handle.calls.size
     == udp.Receiver.next.calls.count(call => call.result is some(some(_)))
 
+  var is_idle = false
+
   // Yielding lets a shutdown be noticed even if there's always another datagram waiting.
   while tasks.yield_now() and Clock.monotonic() < deadline {
-    wait = min(deadline, @keep_up(Clock.monotonic())) - Clock.monotonic()
-    datagram = tasks.limit_waits(wait, () => receiver.next()) else continue
-    @handle(datagram.session, datagram.bytes)
+    wait = min(deadline, @keep_up(Clock.monotonic(), is_idle)) - Clock.monotonic()
+    received = tasks.limit_waits(wait, () => receiver.next())
+    is_idle = received is none
+    if received is some(datagram) { @handle(datagram.session, datagram.bytes) }
   }
 }
 
 // Does what's due whether or not datagrams arrive, and returns when more will be.
-fn Collector.keep_up(edit self, now: MonotonicTime) -> MonotonicTime {
+fn Collector.keep_up(edit self, now: MonotonicTime, is_idle: Bool) -> MonotonicTime {
   if now >= @next_sweep {
     @log(@streams.sweep(now))
     @next_sweep = now + sweep_interval
   }
 
-  @write_log(now)
-  min(@next_sweep, @backlog.next_batch() else @next_sweep)
+  @logbook.write_due(is_idle)
+  min(@next_sweep, @logbook.next_write() else @next_sweep)
 }
 
 fn Collector.handle(edit self, session: udp.Session, datagram: [u8]) {
@@ -213,7 +212,11 @@ fn Collector.handle(edit self, session: udp.Session, datagram: [u8]) {
   if written.count > 0 {
     // A server's Console drops lines if its reader is slow, where this waits. As a cleanup, it also
     // finishes the message in hand during a shutdown.
-    as_cleanup(() => io.write_stdout(written.lines))
+    as_cleanup(() => {
+      @logbook.make_way_for_readings()
+      io.write_stdout(written.lines)
+    })
+
     @counts.add_readings(written.count)
   }
 
@@ -230,36 +233,26 @@ fn Collector.note_all(edit self, session: udp.Session, problems: [Problem]) {
 
 fn Collector.note(edit self, session: udp.Session, problem: Problem, detail: LogLine = "") {
   if @counts.add_problem(problem) {
-    Log.line("from {session.exporter}: {problem.description}{detail}")
+    @logbook.note("from {session.exporter}: {problem.description}{detail}")
   }
 }
 
 fn Collector.log(edit self, events: [Event]) {
   for event in events {
     @counts.add_event(event.kind)
-    @backlog.add(:event(event))
+    @logbook.add(:event(event))
   }
-}
-
-fn Collector.write_log(edit self, now: MonotonicTime) {
-  lines = @backlog.take_due(now)
-  for line in lines { Log.line(system.unquoted_line(line.text())) }
-  if not lines.is_empty() { @backlog.note_written(Clock.monotonic()) }
 }
 
 fn Collector.report(edit self, receiver: udp.Receiver) {
   @log(@streams.totals())
-  @backlog.add(:counts(@counts.report(receiver.lost_count())))
+  @logbook.add(:counts(@counts.report(receiver.lost_count())))
 }
 
 fn Collector.finish(edit self, receiver: udp.Receiver) {
   @log(@streams.close_holes())
   @report(receiver)
-  tasks.uncanceled(forever, () => {
-    while @backlog.next_batch() is some(due) and tasks.sleep(due - Clock.monotonic()) is :woke {
-      @write_log(Clock.monotonic())
-    }
-  })
+  @logbook.finish()
 }
 
 fn load_fields(path: Path) -> Dictionary {
@@ -267,19 +260,24 @@ fn load_fields(path: Path) -> Dictionary {
   dictionary.parse(text) catch e { fail config.exit_error(2, "--fields: {e}") }
 }
 
-// The exit code is 2 for a bad option or fields file, and 1 for any other failure.
-fn main() {
-  options = cli.read<Options>("collector")
+fn run(options: Options) {
+  // The library's log may wait for a terminal, and datagrams would be lost meanwhile.
+  claim never uses Log except [logbook.write_some]
+
   var collector = Collector {
     fields: load_fields(options.fields.path()),
     merge_ports: options.merge_ports,
     templates: Store.new(options.template_lifetime),
     streams: Streams.new(options.reorder_window, options.silent_after),
+    logbook: logbook.open(),
   }
 
   _serving = serving.begin()
   receiver = udp.listen(options.listen)
-  output.end_cut_line()
-  Log.line("listening on {receiver.local}")
+  output.end_cut_line(edit collector.logbook)
+  collector.logbook.note("listening on {receiver.local}")
   tasks.cancel_when(() => collector.serve(receiver), () => { _ = Signal.wait_for_term() })
 }
+
+// The exit code is 2 for a bad option or fields file, and 1 for any other failure.
+fn main() { run(cli.read<Options>("collector")) }

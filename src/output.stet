@@ -1,14 +1,15 @@
 // Gets standard output ready for readings, in case it's a file that an earlier run wrote to.
 import io
+import ./logbook { Logbook }
 
 // A full disk or a kill can leave the output file partway through a line, which would spoil this
 // run's first reading too.
-pub fn end_cut_line() {
+pub fn end_cut_line(edit log: Logbook) {
   claim if succeeds { io.printed() == "" or io.printed() == "\n" }
 
   is_cut = ends_mid_line("/dev/stdout") catch e {
     // The collector may be allowed to add to a file that it can't read.
-    Log.line("couldn't check that the output ends with a whole line: {e}")
+    log.note("couldn't check that the output ends with a whole line: {e}")
     return
   }
 

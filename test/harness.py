@@ -115,7 +115,7 @@ class Collector:
 
 class CollectorWithLogFile(Collector):
     """Runs as with `2>> collector.log`, for a test that needs every line of a long burst. On a busy
-    machine, a pipe's reader can fall 1 MB behind, and then lines are dropped."""
+    machine, a pipe's reader can take longer than a shutdown waits, and then lines are dropped."""
 
     def __init__(self, options):
         self.log_file = tempfile.NamedTemporaryFile("r", dir=".")

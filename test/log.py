@@ -30,13 +30,13 @@ def local_socket():
 class CollectorWithSlowLog(Collector):
     """Its log is read at `rate` bytes a second, which is 0 for a pause and None for full speed."""
 
-    def __init__(self, kind, shares_output=False):
+    def __init__(self, kind, shares_output=False, window="1s"):
         self.source, sink = kind()
         self.rate = None
         self.received = bytearray()
         self.output = tempfile.TemporaryFile(dir=".")
         super().__init__(output=sink if shares_output else self.output, log=sink,
-                         options=["--reorder-window", "1s"])
+                         options=["--reorder-window", window])
         os.close(sink)
 
     def __enter__(self):
@@ -175,16 +175,21 @@ def test_a_shutdown_gives_up_on_a_paused_log():
 
 def test_a_log_that_shares_a_slow_output_neither_spoils_nor_crowds_out_a_reading():
     for kind in terminal, pipe:
-        with CollectorWithSlowLog(kind, shares_output=True) as collector:
-            # It has room for these readings, but not for them and their gaps.
-            collector.rate = 280_000
-            collector.logger.sendto(announcement(0), ("127.0.0.1", PORT))
-            send_steadily(collector, [records(sequence, 1) for sequence in range(1, 8000, 2)])
+        with CollectorWithSlowLog(kind, shares_output=True, window="1m") as collector:
+            collector.logger.sendto(announcement(9000), ("127.0.0.1", PORT))
+            for sent in range(1, 10_001):
+                collector.logger.sendto(records(8999 + 2 * sent, 1), ("127.0.0.1", PORT))
+                if sent % 200 == 0:
+                    wait_until(lambda: collector.received.count(b"\n") > sent)
+
+            # It has room for these readings, but not also for the gaps that their restart logs.
+            collector.rate = 350_000
+            send_steadily(collector, [records(sequence, 1) for sequence in range(3500)])
             collector.rate = None
             time.sleep(1)
             assert collector.stop()[1]["lost"] == 0
             readings = [json.loads(line) for line in collector.log if line.startswith("{")]
-            assert len(readings) == 4000 and len(collector.logged("gap")) == 4000
+            assert len(readings) == 13_500 and len(collector.logged("gap")) == 10_000
 
 
 run_tests(globals())

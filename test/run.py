@@ -9,7 +9,8 @@ import tempfile
 import threading
 import time
 
-from harness import PORT, Collector, CollectorWithLogFile, message, run_tests, set_of, template
+from harness import (
+    PORT, Collector, CollectorWithLogFile, message, run_tests, set_of, template, wait_until)
 
 MAX_SET_BODY = 65507 - 16 - 4  # the largest IPv4 datagram, less the message and set headers
 STRAIN_TEMPLATE = set_of(2, template(256, [(2, 1)]))
@@ -227,14 +228,15 @@ def test_merged_ports_take_the_room_of_one_stream():
 
 
 def test_a_stalled_log_holds_up_no_reading():
-    with Collector() as collector:
+    # That's more lines than may wait. The short window gives the datagrams' room back in time.
+    with Collector(options=["--reorder-window", "100ms"]) as collector:
         collector.may_read_log.clear()
-        collector.send_all([numbered(sequence) for sequence in range(20_000, 0, -1)])
+        collector.send_all([numbered(sequence) for sequence in range(510_000, 0, -1)])
         collector.may_read_log.set()
-        time.sleep(2)  # for the log to catch up
-        assert collector.stop()[1]["reset"] == 19_999
+        wait_until(lambda: collector.log[-1].endswith('"sequence":1}\n'), seconds=60)
+        assert collector.stop()[1]["reset"] == 509_999
         dropped = [int(line[1:].split()[0]) for line in collector.log if "weren't written" in line]
-        assert dropped and len(collector.logged("reset")) + sum(dropped) == 19_999
+        assert dropped and len(collector.logged("reset")) + sum(dropped) == 509_999
 
 
 def add_one_reading(output):
