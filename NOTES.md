@@ -16,12 +16,13 @@ None.
 10. With `--merge-ports`, streams that would differ only in their sending port are one, so a logger has one set of totals in each domain, however many ports it has used. Without it, each port is a stream of its own.
 11. Templates don't follow a logger to its new port, and a copy from a new port announces nothing there.
 12. A slow, paused or failed log never costs a reading. One that keeps up gets every line on time.
+13. A copy or a late message that arrives within the window is treated the same whether or not the output has stalled. A stall lengthens the window by at most its own length.
 
 ## Other rules
 - An overrun drops all of its message's records, even those in other sets, as RFC 7011 (9.1) says. But the message's templates still take over.
 - Bytes at the end of a data set that are fewer than the smallest record are padding, and the set is counted if they aren't zeros. Zero padding as long as a record, which the RFC forbids, becomes a reading of 0.
 - The current template is the one that arrived last, whatever its export time. A replacement in a malformed message counts as lost.
-- A datagram is timed from when it's read, and not from when it arrived. So after the output's reader stalls, its `received` is late, data that arrived in time may find its template expired or its hole closed, and a template that waited lasts longer.
+- Except for the window, a datagram is timed from when it's read, and not from when it arrived. So after the output's reader stalls, its `received` is late, data that arrived in time may find its template expired, a template that waited lasts longer, and a stream may be logged as silent.
 - Everyone who reaches the port is trusted. Sixteen addresses, which may be forged, can fill the room for templates, and four the room for streams or for recent datagrams.
 - A template's age runs on the steady clock, from when the collector read it. It has expired once its age equals the lifetime.
 - The same link-local IPv6 address on two interfaces is two senders, even with `--merge-ports`, though they share one address's room for templates, and their readings and lines don't say which interface it was. Any source address is accepted, even `[::]:0`.
@@ -31,7 +32,8 @@ None.
 - Templates may take 256 MiB in all, and 16 MiB for one sending address, at 512 bytes each and 32 for each field. That's about 25,000 small ones for an address. Expired ones give up their room within a minute.
 - A template with no room decodes only the rest of its own message, and still ends the one that it replaces.
 - A datagram holds exactly one message. A malformed one belongs to no stream. One with an overrun is well-formed, so it can be a stream's first.
-- The window and `--silent-after` run on the steady clock. For those, a message counts from when its readings have been written, so a copy that waited behind a slow write is still a copy. The window has passed once that much time has, and a copy doesn't start it again.
+- The window and `--silent-after` run on the steady clock. Both start when a message's readings have been written. The window has passed for a datagram if that much time had when it reached the machine, and a copy doesn't start it again.
+- If the machine's date is set while datagrams are arriving, they may be taken to have come earlier, but no earlier than the collector last found none waiting.
 - Datagrams have the same bytes if they have the same SHA-256.
 - A hole keeps its whole range until it closes, so a message that overlaps a filled part of an open hole is late. Records that a logger sends again with a new export time are written twice, with no `reset` if they lie in an open hole.
 - If the numbers wrap all the way round within the window, a late message fills the newest hole that it lies in.

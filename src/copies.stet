@@ -39,12 +39,12 @@ pub fn Copies.new(window: Duration, limit: Limit) -> Copies {
 
 // Returns none unless the datagram is a copy. This tests the original's age itself, so the answer
 // doesn't depend on when `remove_expired` runs.
-pub fn Copies.original_of(self, datagram: Fingerprint, now: MonotonicTime) -> Original? {
+pub fn Copies.original_of(self, datagram: Fingerprint, arrived_at: MonotonicTime) -> Original? {
   claim (result is not none)
-    == (@originals.get(datagram) is some(kept) and now - kept.written_at < @window)
+    == (@originals.get(datagram) is some(kept) and arrived_at - kept.written_at < @window)
 
   original = try @originals.get(datagram)
-  if now - original.written_at < @window { original } else { none }
+  if arrived_at - original.written_at < @window { original } else { none }
 }
 
 // Returns false if there's no room for it.
@@ -56,17 +56,18 @@ pub fn Copies.remember(edit self, datagram: Fingerprint, original: Original) -> 
   true
 }
 
-// Frees the room of the datagrams whose window has passed.
-pub fn Copies.remove_expired(edit self, now: MonotonicTime) {
+// Frees the room of the datagrams whose copies would all have been read by now.
+pub fn Copies.remove_expired(edit self, read_up_to: MonotonicTime) {
   // Nothing is forgotten within its window, and nothing is added.
   claim every datagram: Fingerprint {
     @originals.get(datagram) == (old @originals).get(datagram)
-      or (not @originals.has(datagram) and (old self).original_of(datagram, now) is none)
+      or (not @originals.has(datagram) and (old self).original_of(datagram, read_up_to) is none)
   }
 
-  while @oldest_first.first() is some((datagram, written_at)) and now - written_at >= @window {
+  while @oldest_first.first() is some((datagram, written_at))
+      and read_up_to - written_at >= @window {
     // The same bytes may have been written again since.
-    if @original_of(datagram, now) is none { @originals.swap_remove(datagram) }
+    if @original_of(datagram, read_up_to) is none { @originals.swap_remove(datagram) }
     @room.release(datagram.sender())
     @oldest_first.pop_front()
   }

@@ -5,6 +5,7 @@ import net
 import serving
 import tasks
 import server/config
+import ./arrivals { Arrivals, Clocks }
 import ./copies { Fingerprint }
 import ./counts { Counts }
 import ./decoder
@@ -53,6 +54,7 @@ type Collector {
   merge_ports: Bool,
   templates: Store,
   streams: Streams,
+  arrivals: Arrivals,
   logbook: Logbook,
   counts: Counts = Counts.new(),
   next_sweep: MonotonicTime = MonotonicTime.distant_past(),
@@ -88,10 +90,16 @@ fn Collector.serve(edit self, receiver: udp.Receiver) {
 
 fn Collector.collect_until(edit self, receiver: udp.Receiver, deadline: MonotonicTime) {
   // Each datagram is handled once, before the next is received.
-  claim before Collector.handle(_, session, bytes) {
+  claim before Collector.handle(_, session, bytes, _) {
     last udp.Receiver.next returned some(datagram)
       and datagram.session == session
       and datagram.bytes == bytes
+  }
+
+  // Its arrival is timed by the date that the system put on it.
+  claim before Collector.handle(_, _, _, arrived_at) { last Arrivals.note_read returned arrived_at }
+  claim before Arrivals.note_read(_, dated, _) {
+    last udp.Receiver.next returned some(datagram) and datagram.dated == dated
   }
 
   claim before Collector.handle {
@@ -106,17 +114,27 @@ fn Collector.collect_until(edit self, receiver: udp.Receiver, deadline: Monotoni
 
   // Yielding lets a shutdown be noticed even if there's always another datagram waiting.
   while tasks.yield_now() and Clock.monotonic() < deadline {
-    wait = min(deadline, @keep_up(Clock.monotonic(), is_idle)) - Clock.monotonic()
-    received = tasks.limit_waits(wait, () => receiver.next())
+    until = min(deadline, @keep_up(Clock.monotonic(), is_idle))
+    before = read_clocks()
+
+    // Given no time at all, it wouldn't look for a datagram, and the socket would seem empty.
+    received = tasks.limit_waits(max(until - before.steady, 1ms), () => receiver.next())
     is_idle = received is none
-    if received is some(datagram) { @handle(datagram.session, datagram.bytes) }
+    if received is some(datagram) {
+      arrived_at = @arrivals.note_read(datagram.dated, read_clocks())
+      @handle(datagram.session, datagram.bytes, arrived_at)
+    } else {
+      @arrivals.note_empty(before)
+    }
   }
 }
+
+fn read_clocks() -> Clocks { Clocks { steady: Clock.monotonic(), date: Clock.now() } }
 
 // Does what's due whether or not datagrams arrive, and returns when more will be.
 fn Collector.keep_up(edit self, now: MonotonicTime, is_idle: Bool) -> MonotonicTime {
   if now >= @next_sweep {
-    @log(@streams.sweep(now))
+    @log(@streams.sweep(@arrivals.read_up_to, now))
     @next_sweep = now + sweep_interval
   }
 
@@ -124,14 +142,15 @@ fn Collector.keep_up(edit self, now: MonotonicTime, is_idle: Bool) -> MonotonicT
   min(@next_sweep, @logbook.next_write() else @next_sweep)
 }
 
-fn Collector.handle(edit self, session: udp.Session, datagram: [u8]) {
+fn Collector.handle(edit self, session: udp.Session, datagram: [u8], arrived_at: MonotonicTime) {
   // No datagram changes how later ones are sorted into streams.
   claim @merge_ports == old @merge_ports
 
   // A copy prints nothing, announces no template and counts as no problem.
   claim Streams.take_copy.calls.size == 1
-  claim before Streams.take_copy(streams, fingerprint, now) {
+  claim before Streams.take_copy(streams, fingerprint, arrival, now) {
     identical(streams, old @streams)
+      and arrival == arrived_at
       and fingerprint == Fingerprint.of(Origin.of(session, old @merge_ports), datagram)
       and last Clock.monotonic returned now
   }
@@ -186,8 +205,9 @@ fn Collector.handle(edit self, session: udp.Session, datagram: [u8]) {
 
   // It's then followed once, as covering just the readings that were printed.
   claim Streams.follow.calls.size == if succeeds and readings.of called { 1 } else { 0 }
-  claim before Streams.follow(_, fingerprint, header, count, now) {
+  claim before Streams.follow(_, fingerprint, header, count, arrival, now) {
     fingerprint == Fingerprint.of(Origin.of(session, old @merge_ports), datagram)
+      and arrival == arrived_at
       and (last decoder.decode returned decoded and header == decoded.header)
       and (last readings.of returned written
         and count == written.count
@@ -197,7 +217,7 @@ fn Collector.handle(edit self, session: udp.Session, datagram: [u8]) {
 
   @counts.add_datagram()
   fingerprint = Fingerprint.of(Origin.of(session, @merge_ports), datagram)
-  if @streams.take_copy(fingerprint, Clock.monotonic()) {
+  if @streams.take_copy(fingerprint, arrived_at, Clock.monotonic()) {
     @counts.add_duplicate()
     return
   }
@@ -220,7 +240,8 @@ fn Collector.handle(edit self, session: udp.Session, datagram: [u8]) {
     @counts.add_readings(written.count)
   }
 
-  followed = @streams.follow(fingerprint, decoded.header, written.count, Clock.monotonic())
+  followed =
+    @streams.follow(fingerprint, decoded.header, written.count, arrived_at, Clock.monotonic())
   if not followed.is_tracked { @note(session, :untracked) }
   @log(followed.events)
 }
@@ -269,6 +290,7 @@ fn run(options: Options) {
     merge_ports: options.merge_ports,
     templates: Store.new(options.template_lifetime),
     streams: Streams.new(options.reorder_window, options.silent_after),
+    arrivals: Arrivals.new(read_clocks()),
     logbook: logbook.open(),
   }
 

@@ -24,6 +24,7 @@ pub fn Numbers.cover(
   header: Header,
   count: Size,
   window: Duration,
+  arrived_at: MonotonicTime,
   now: MonotonicTime,
 ) -> Reset? {
   proved require count > 0
@@ -32,7 +33,7 @@ pub fn Numbers.cover(
   spec skipped_count = distance(old @expected, header.sequence)
   spec is_ahead = skipped_count <= 100_000_000
   spec is_late = not is_ahead
-    and any hole in old @holes { is_late_for(hole, header, count, window, now) }
+    and any hole in old @holes { is_late_for(hole, header, count, window, arrived_at) }
   claim (result is none) == (is_ahead or is_late)
   claim if is_late {
     @expected == old @expected and @expected_since == old @expected_since
@@ -51,7 +52,7 @@ pub fn Numbers.cover(
   claim if is_late {
     any at in 0..@holes.size {
       @holes == (old @holes).with_item_at(at, @holes[at])
-        and is_late_for(@holes[at], header, count, window, now)
+        and is_late_for(@holes[at], header, count, window, arrived_at)
         and every number: u32 {
           @holes[at].lacks(number)
             == ((old @holes)[at].lacks(number) and distance(header.sequence, number) >= count)
@@ -78,7 +79,7 @@ pub fn Numbers.cover(
 
   // This tests each hole's age itself, so the answer doesn't depend on when `close_due` runs.
   late_for = @holes.find_last_where(
-    hole => hole.holds(header.sequence, count) and is_open(hole, window, now)
+    hole => hole.holds(header.sequence, count) and is_open(hole, window, arrived_at)
   )
   if late_for is some(at) {
     @holes[at].fill(header.sequence, count)
@@ -95,21 +96,19 @@ fn Numbers.expect_after(edit self, header: Header, count: Size) {
   @expected_since = header.export_time
 }
 
-fn is_open(hole: Hole, window: Duration, now: MonotonicTime) -> Bool {
-  now - hole.opened_at < window
-}
+fn is_open(hole: Hole, window: Duration, at: MonotonicTime) -> Bool { at - hole.opened_at < window }
 
-// Closes the holes whose window has passed, and returns their gaps.
-pub fn Numbers.close_due(edit self, window: Duration, now: MonotonicTime) -> List<Gap> {
+// Closes the holes whose late messages would all have been read by now, and returns their gaps.
+pub fn Numbers.close_due(edit self, window: Duration, read_up_to: MonotonicTime) -> List<Gap> {
   claim every number: u32 {
     result.count(gap => gap.has(number)) + @owed(number) == (old self).owed(number)
   }
 
   // No hole closes early, and the oldest one that's left isn't due.
-  claim every hole in old @holes { now - hole.opened_at >= window or @holes.has(hole) }
-  claim if @holes.first() is some(oldest) { now - oldest.opened_at < window }
+  claim every hole in old @holes { read_up_to - hole.opened_at >= window or @holes.has(hole) }
+  claim if @holes.first() is some(oldest) { read_up_to - oldest.opened_at < window }
 
-  due = @holes.find_where(hole => is_open(hole, window, now)) else @holes.size
+  due = @holes.find_where(hole => is_open(hole, window, read_up_to)) else @holes.size
   if due == 0 { return [] }
 
   // The open ones move to a list of their own size, so a burst of holes gives its memory back.
@@ -138,8 +137,8 @@ spec fn is_late_for(
   header: Header,
   count: Int,
   window: Duration,
-  now: MonotonicTime,
+  arrived_at: MonotonicTime,
 ) -> Bool {
-  now - hole.opened_at < window
+  arrived_at - hole.opened_at < window
     and distance(hole.skipped.first, header.sequence) + count <= hole.skipped.count
 }

@@ -11,7 +11,7 @@ fn Bench.new(sequence: u32) -> Bench {
 }
 
 fn Bench.send(edit self, sequence: u32, count: Size, export_time: u32 = 0) -> Reset? {
-  @numbers.cover(Header { export_time, sequence, domain: 1 }, count, window, @now)
+  @numbers.cover(Header { export_time, sequence, domain: 1 }, count, window, @now, @now)
 }
 
 fn gap(first: u32, count: u32) -> Gap { Gap { first, count, from: 0, to: 0 } }

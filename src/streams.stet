@@ -65,8 +65,13 @@ pub fn Streams.new(
 }
 
 // Returns whether the datagram is a copy, and adds it to its stream's totals if so.
-pub fn Streams.take_copy(edit self, datagram: Fingerprint, now: MonotonicTime) -> Bool {
-  claim result == (@copies.original_of(datagram, now) is not none)
+pub fn Streams.take_copy(
+  edit self,
+  datagram: Fingerprint,
+  arrived_at: MonotonicTime,
+  now: MonotonicTime,
+) -> Bool {
+  claim result == (@copies.original_of(datagram, arrived_at) is not none)
 
   // A copy doesn't start the window again, or change any stream's numbers or silence.
   claim identical(@copies, old @copies)
@@ -75,7 +80,7 @@ pub fn Streams.take_copy(edit self, datagram: Fingerprint, now: MonotonicTime) -
       == (old @entries).get(id).map(stream => stream.progress())
   }
 
-  original = @copies.original_of(datagram, now) else return false
+  original = @copies.original_of(datagram, arrived_at) else return false
   if edit @entries.get(StreamId { origin: datagram.origin, domain: original.domain })
       is some(stream) {
     stream.heard_at = now
@@ -91,6 +96,7 @@ pub fn Streams.follow(
   datagram: Fingerprint,
   header: Header,
   readings: Size,
+  arrived_at: MonotonicTime,
   now: MonotonicTime,
 ) -> Followed {
   // Room aside, a message changes nothing but its own stream.
@@ -132,7 +138,7 @@ pub fn Streams.follow(
 
   // A message that comes in order opens no hole and fills none, so it needs no room.
   if is_tracked or header.sequence == stream.numbers.expected {
-    if stream.numbers.cover(header, readings, @copies.window, now) is some(reset) {
+    if stream.numbers.cover(header, readings, @copies.window, arrived_at, now) is some(reset) {
       found.append(kinds_of(reset.gaps))
       found.push(:reset(reset.expected, reset.sequence))
     }
@@ -141,12 +147,12 @@ pub fn Streams.follow(
   Followed { is_tracked, events: stream.tally(id, found) }
 }
 
-// Does what has come due by now.
-pub fn Streams.sweep(edit self, now: MonotonicTime) -> List<Event> {
-  @copies.remove_expired(now)
+// Does what has come due. A window only ends once all that arrived within it has been read.
+pub fn Streams.sweep(edit self, read_up_to: MonotonicTime, now: MonotonicTime) -> List<Event> {
+  @copies.remove_expired(read_up_to)
   var events = List<Event>(), forgotten = List<StreamId>()
   for id, edit stream in @entries {
-    var found = kinds_of(stream.numbers.close_due(@copies.window, now))
+    var found = kinds_of(stream.numbers.close_due(@copies.window, read_up_to))
     if stream.falls_silent(@silent_after, now) { found.push(:silent) }
     events.append(stream.tally(id, found))
     if stream.is_silent and now - stream.heard_at >= forget_after { forgotten.push(id) }

@@ -11,15 +11,15 @@ fn Bench.new(limits: Limits = Limits {}, silent_after: Duration = 5m) -> Bench {
 // Returns each event's word, and "copy" or "untracked" if the message is one.
 fn Bench.send(edit self, exporter: Str, sequence: u32, readings: Size) -> List<Text> {
   datagram = Fingerprint.of(Origin.of(session_of(exporter), @merge_ports), "{sequence} {readings}")
-  if @streams.take_copy(datagram, @now) { return ["copy"] }
+  if @streams.take_copy(datagram, @now, @now) { return ["copy"] }
   followed =
-    @streams.follow(datagram, Header { export_time: 0, sequence, domain: 1 }, readings, @now)
+    @streams.follow(datagram, Header { export_time: 0, sequence, domain: 1 }, readings, @now, @now)
   words_of(followed.events) + if followed.is_tracked { [] } else { ["untracked"] }
 }
 
 fn Bench.wait(edit self, time: Duration) -> List<Text> {
   @now += time
-  words_of(@streams.sweep(@now))
+  words_of(@streams.sweep(@now, @now))
 }
 
 fn words_of(events: [Event]) -> List<Text> { events.map(event => copy event.line().cut(' ').0) }

@@ -136,7 +136,7 @@ test "each stream's copies, gaps and silence are those of a model of it alone" (
         continue
       }
       :sweep => {
-        events.append(real.sweep(now))
+        events.append(real.sweep(now, now))
         for source, edit model in models {
           model.close(second - window_seconds)
           model.notice_silence(second)
@@ -152,7 +152,7 @@ test "each stream's copies, gaps and silence are those of a model of it alone" (
     first = Model { expected: sent.offset, expected_since: sent.export_time, last_reading: second }
     origin = Origin.of(session_of(source.exporter), merge_ports)
     datagram = Fingerprint.of(origin, "{source.domain} {sent}")
-    is_copy = real.take_copy(datagram, now)
+    is_copy = real.take_copy(datagram, now, now)
     expect is_copy == models.get_or_insert(stream, first).receive(sent, second)
     if is_copy { continue }
 
@@ -162,7 +162,7 @@ test "each stream's copies, gaps and silence are those of a model of it alone" (
       domain: source.domain,
     }
 
-    followed = real.follow(datagram, header, sent.readings, now)
+    followed = real.follow(datagram, header, sent.readings, now, now)
     expect followed.is_tracked
     events.append(followed.events)
     expect source.kinds_in(events, merge_ports) == models[stream].logged

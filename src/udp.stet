@@ -16,7 +16,11 @@ pub data Session {
 
 pub type Receiver { socket: net.Socket, pub readonly local: Endpoint }
 
-pub data Datagram { session: Session, bytes: List<u8> }
+pub data Datagram {
+  session: Session,
+  bytes: List<u8>,
+  dated: Moment? = none,  // when it reached the machine, as the system says
+}
 
 pub fn listen(address: net.Address) -> Receiver {
   socket = net.listen_udp(address.host, address.port)
@@ -24,6 +28,10 @@ pub fn listen(address: net.Address) -> Receiver {
   // A socket that listens on every address only learns which one was used if it asks.
   if Datagrams.set_option(socket, :packet_info, :on) is :failed(_) {
     fail error.other("the socket can't report which address a datagram was sent to")
+  }
+
+  if Datagrams.set_option(socket, :timestamps, :on) is :failed(_) {
+    fail error.other("the socket can't report when a datagram arrived")
   }
 
   local = Datagrams.local_address(socket)?.endpoint() else panic("a UDP socket has an address")
@@ -50,6 +58,7 @@ pub fn Receiver.next(self) -> Datagram? {
       succeeds
         and result is some(datagram)
         and datagram.bytes == bytes
+        and datagram.dated == received.time
         and datagram.session.exporter == endpoint_of(received.sender)
         and datagram.session.zone == received.sender.zone
         and datagram.session.collector.address == endpoint_of(received.sent_to).address
@@ -68,7 +77,7 @@ pub fn Receiver.next(self) -> Datagram? {
         zone: received.sender.zone,
       }
 
-      Datagram { session, bytes }
+      Datagram { session, bytes, dated: received.time }
     }
     :timed_out | :canceled => none
     :failed(_) | :malformed => fail error.other("the socket failed")
