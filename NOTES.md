@@ -1,7 +1,8 @@
 # Notes
 
 ## Open questions
-None.
+1. **Is a repeated template message a copy if its layout was replaced, and then brought back by other bytes?** We say yes, as a different layout did replace it. It adds to `duplicate` and refreshes nothing.
+2. **What room do template messages get?** They have to be remembered now, and rule 6 needs a limit. We gave them the same numbers as datagrams that wrote readings, in a room of their own, so they take none from those. Beyond it, a message adds to `untracked`, and rule 14 doesn't hold for it.
 
 ## Rules that must always hold
 1. One logger's templates never decode, replace or refresh another's. A template belongs to its sending address and port, its receiving address and port, and its observation domain, even with `--merge-ports`.
@@ -17,6 +18,7 @@ None.
 11. Templates don't follow a logger to its new port, and a copy from a new port announces nothing there.
 12. A slow, paused or failed log never costs a reading. One that keeps up gets every line on time.
 13. A copy or a late message that arrives within the window is treated the same whether or not the output has stalled. A stall lengthens the window by at most its own length.
+14. A template message that the network repeats within the window never undoes a replacement.
 
 ## Other rules
 - An overrun drops all of its message's records, even those in other sets, as RFC 7011 (9.1) says. But the message's templates still take over.
@@ -27,6 +29,7 @@ None.
 - A template's age runs on the steady clock, from when the collector read it. It has expired once its age equals the lifetime.
 - The same link-local IPv6 address on two interfaces is two senders, even with `--merge-ports`, though they share one address's room for templates, and their readings and lines don't say which interface it was. Any source address is accepted, even `[::]:0`.
 - Data that arrives before its template isn't held for later.
+- Two layouts differ if their fields' enterprises, ids, lengths or order do, leaving out fields of length 0. Options templates count as one more layout. A replacement counts even if it had no room, or the old template had expired. If a message announces an id twice, only its last layout counts.
 - Withdrawals are ignored, as RFC 7011 (8.4) says for UDP.
 - An options template isn't used, but it ends any template with the same id. Its data counts as having no template.
 - Templates may take 256 MiB in all, and 16 MiB for one sending address, at 512 bytes each and 32 for each field. That's about 25,000 small ones for an address. Expired ones give up their room within a minute.

@@ -1,6 +1,6 @@
 // Decodes a message's data with the current templates, and takes in the templates that it
 // announces.
-import ./message { Header, Item, Malformed, TemplateId }
+import ./message { Header, Item, Layouts, Malformed, TemplateId }
 import ./problem { Problem }
 import ./records { Contents, Overrun }
 import ./store { Scope, Store, TemplateKey }
@@ -10,7 +10,12 @@ import ./udp { Session }
 // The contents are none if the set had no live template.
 pub data DataSet { id: TemplateId, contents: Contents? }
 
-pub data Decoded { header: Header, data_sets: List<DataSet>, problems: List<Problem> }
+pub data Decoded {
+  header: Header,
+  layouts: Layouts,
+  data_sets: List<DataSet>,
+  problems: List<Problem>,
+}
 
 // An overrun discards all of a message's data (RFC 7011, section 9.1). Its templates still take
 // over, or the logger's later data would be decoded with the ones that they replace.
@@ -68,7 +73,7 @@ pub fn decode(edit store: Store, session: Session, datagram: [u8], now: Monotoni
 
   problems.append(take_templates(edit store, scope, parsed.items, now))
   problems.append(problems_in(data_sets))
-  Decoded { header: parsed.header, data_sets, problems }
+  Decoded { header: parsed.header, layouts: parsed.layouts(), data_sets, problems }
 }
 
 fn decode_data(store: Store, scope: Scope, items: [Item], now: MonotonicTime) -> List<DataSet> {

@@ -5,6 +5,7 @@ import net
 import serving
 import tasks
 import server/config
+import ./announcements { Announcements, Sent }
 import ./arrivals { Arrivals, Clocks }
 import ./copies { Fingerprint }
 import ./counts { Counts }
@@ -12,11 +13,11 @@ import ./decoder
 import ./dictionary { Dictionary }
 import ./event { Event }
 import ./logbook { Logbook }
-import ./origin { Origin }
+import ./origin { Origin, StreamId }
 import ./output
 import ./problem { Problem }
 import ./readings
-import ./store { Store }
+import ./store { Scope, Store }
 import ./streams { Streams }
 import ./udp
 
@@ -28,6 +29,7 @@ claim never uses udp.Receiver.next except [Collector.collect_until]
 claim never uses Collector.handle except [Collector.collect_until]
 claim never uses decoder.decode except [Collector.handle]
 claim never uses Streams.follow except [Collector.handle]
+claim never uses Announcements.remember except [Collector.handle]
 claim never uses Store.put except [decoder.decode]
 claim never uses Store.remove except [decoder.decode, Store.remove_expired]
 
@@ -53,6 +55,7 @@ type Collector {
   fields: Dictionary,
   merge_ports: Bool,
   templates: Store,
+  announcements: Announcements,
   streams: Streams,
   arrivals: Arrivals,
   logbook: Logbook,
@@ -135,6 +138,7 @@ fn read_clocks() -> Clocks { Clocks { steady: Clock.monotonic(), date: Clock.now
 fn Collector.keep_up(edit self, now: MonotonicTime, is_idle: Bool) -> MonotonicTime {
   if now >= @next_sweep {
     @log(@streams.sweep(@arrivals.read_up_to, now))
+    @announcements.remove_expired(@arrivals.read_up_to)
     @next_sweep = now + sweep_interval
   }
 
@@ -147,15 +151,17 @@ fn Collector.handle(edit self, session: udp.Session, datagram: [u8], arrived_at:
   claim @merge_ports == old @merge_ports
 
   // A copy prints nothing, announces no template and counts as no problem.
-  claim Streams.take_copy.calls.size == 1
-  claim before Streams.take_copy(streams, fingerprint, arrival, now) {
-    identical(streams, old @streams)
-      and arrival == arrived_at
+  claim Collector.take_copy.calls.size == 1
+  claim before Collector.take_copy(collector, sender, fingerprint, bytes, arrival) {
+    identical(collector.streams, old @streams)
+      and identical(collector.announcements, old @announcements)
+      and sender == session
       and fingerprint == Fingerprint.of(Origin.of(session, old @merge_ports), datagram)
-      and last Clock.monotonic returned now
+      and bytes == datagram
+      and arrival == arrived_at
   }
 
-  claim if Streams.take_copy returned true {
+  claim if Collector.take_copy returned true {
     io.printed() == ""
       and identical(@templates, old @templates)
       and @counts.has_added(old @counts, [])
@@ -163,7 +169,7 @@ fn Collector.handle(edit self, session: udp.Session, datagram: [u8], arrived_at:
 
   // Any other datagram is decoded once, with the collector's templates, at the time that it's
   // handled.
-  claim decoder.decode.calls.size == if Streams.take_copy returned true { 0 } else { 1 }
+  claim decoder.decode.calls.size == if Collector.take_copy returned true { 0 } else { 1 }
   claim before decoder.decode(templates, sender, bytes, now) {
     identical(templates, old @templates)
       and sender == session
@@ -184,11 +190,12 @@ fn Collector.handle(edit self, session: udp.Session, datagram: [u8], arrived_at:
         old @counts,
         decoded.problems
           + written.problems
-          + if (any Streams.follow returned followed { not followed.is_tracked }) {
-            [:untracked]
-          } else {
-            []
-          },
+          + if (any Streams.follow returned followed { not followed.is_tracked })
+              or Announcements.remember returned false {
+                [:untracked]
+              } else {
+                []
+              },
       )
     }
   }
@@ -217,7 +224,7 @@ fn Collector.handle(edit self, session: udp.Session, datagram: [u8], arrived_at:
 
   @counts.add_datagram()
   fingerprint = Fingerprint.of(Origin.of(session, @merge_ports), datagram)
-  if @streams.take_copy(fingerprint, arrived_at, Clock.monotonic()) {
+  if @take_copy(session, fingerprint, datagram, arrived_at) {
     @counts.add_duplicate()
     return
   }
@@ -242,8 +249,49 @@ fn Collector.handle(edit self, session: udp.Session, datagram: [u8], arrived_at:
 
   followed =
     @streams.follow(fingerprint, decoded.header, written.count, arrived_at, Clock.monotonic())
-  if not followed.is_tracked { @note(session, :untracked) }
   @log(followed.events)
+
+  // One that's remembered for its readings is a copy whatever becomes of its layouts.
+  domain = decoded.header.domain
+  @announcements.note_replacements(Scope { session, domain }, decoded.layouts)
+  sent = Sent { session, digest: fingerprint.digest }
+  has_room = (written.count > 0 and followed.is_tracked)
+    or @announcements.remember(sent, domain, decoded.layouts, Clock.monotonic())
+  if not followed.is_tracked or not has_room { @note(session, :untracked) }
+}
+
+// Returns whether the datagram is a copy of either kind, and adds it to its stream's totals if so.
+fn Collector.take_copy(
+  edit self,
+  session: udp.Session,
+  fingerprint: Fingerprint,
+  datagram: [u8],
+  arrived_at: MonotonicTime,
+) -> Bool {
+  claim identical(self, Collector { ..old self, streams: @streams })
+  claim before Streams.take_copy(streams, asked, arrival, now) {
+    identical(streams, old @streams)
+      and asked == fingerprint
+      and arrival == arrived_at
+      and last Clock.monotonic returned now
+  }
+
+  claim Streams.take_copy.calls.size == 1
+  claim result
+    == (Streams.take_copy returned true
+      or @announcements.domain_of_copy(
+        Sent { session, digest: fingerprint.digest },
+        datagram,
+        arrived_at,
+      ) is not none)
+
+  now = Clock.monotonic()
+  if @streams.take_copy(fingerprint, arrived_at, now) { return true }
+
+  sent = Sent { session, digest: fingerprint.digest }
+  domain = @announcements.domain_of_copy(sent, datagram, arrived_at) else return false
+  @streams.add_duplicate(StreamId { origin: fingerprint.origin, domain }, now)
+  true
 }
 
 fn Collector.note_all(edit self, session: udp.Session, problems: [Problem]) {
@@ -289,6 +337,7 @@ fn run(options: Options) {
     fields: load_fields(options.fields.path()),
     merge_ports: options.merge_ports,
     templates: Store.new(options.template_lifetime),
+    announcements: Announcements.new(options.reorder_window),
     streams: Streams.new(options.reorder_window, options.silent_after),
     arrivals: Arrivals.new(read_clocks()),
     logbook: logbook.open(),

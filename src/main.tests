@@ -214,6 +214,19 @@ test "a copy doesn't refresh its template" {
   })
 }
 
+test "a repeat can't undo a replacement that came with readings, or that had no room" {
+  (replacement, values) = each(
+    (message_of([heat_template, seven]), [`{"heat":0.7}`].map(line => copy line)),
+    (message_of([template_set(256, List.filled(16_368, iana_field(1, 1)))]), List<Text>()),
+  )
+  with_collector(() => {
+    send_bytes("north", message_of([strain_template]))
+    fill_share("south")
+    for datagram in [replacement, message_of([strain_template])] { send_bytes("north", datagram) }
+    expect send("north", [seven]) == values
+  })
+}
+
 test "a copy from a merged port announces no template there" {
   with_collector(["--merge-ports"], () => {
     since = checkpoint()

@@ -31,6 +31,18 @@ pub type Item =
 // The items are in the order that they were sent.
 pub data Message { header: Header, items: List<Item> }
 
+// The last template that a message announces under each id.
+pub type Layouts = Map<TemplateId, Frozen<Template>?>
+
+pub fn Message.layouts(self) -> Layouts {
+  var layouts = Layouts()
+  for item in @items {
+    if item is :template(id, template) { layouts[id] = template }
+  }
+
+  layouts
+}
+
 // Why a whole message is discarded (RFC 7011, section 9.1).
 pub table Malformed | reason: Literal {
   short_header      | "it's shorter than a message header"

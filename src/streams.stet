@@ -81,13 +81,20 @@ pub fn Streams.take_copy(
   }
 
   original = @copies.original_of(datagram, arrived_at) else return false
-  if edit @entries.get(StreamId { origin: datagram.origin, domain: original.domain })
-      is some(stream) {
-    stream.heard_at = now
-    stream.totals.add_duplicate()
+  @add_duplicate(StreamId { origin: datagram.origin, domain: original.domain }, now)
+  true
+}
+
+pub fn Streams.add_duplicate(edit self, id: StreamId, now: MonotonicTime) {
+  claim identical(@copies, old @copies)
+  claim every each: StreamId {
+    @entries.get(each).map(stream => stream.progress())
+      == (old @entries).get(each).map(stream => stream.progress())
   }
 
-  true
+  edit stream = @entries.get(id) else return
+  stream.heard_at = now
+  stream.totals.add_duplicate()
 }
 
 // Takes in a well-formed message that isn't a copy, once its readings have been written.
