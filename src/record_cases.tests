@@ -48,9 +48,7 @@ fn Case.all_lines(self) -> List<Text> {
 
 fn Case.lines(self) -> List<Text> { @all_lines().filter(line => not line.starts_with("stream")) }
 
-// Stops the collector, and returns one of its totals.
 fn Case.last_count(self, name: Str) -> Int {
-  send_sigterm()
   counts = @since.log_lines().last() else panic("the totals come last")
   json.parse(counts.trim_prefix("counts ")).at(name).int()
 }
@@ -64,6 +62,7 @@ test "a repeated template message doesn't bring back a replaced layout" {
     case.send(1, set_of(256, [0, 215, 0, 216]))
     expect case.values()
       == [`{"microstrain":1.00}`, `{"temperature_c":21.5}`, `{"temperature_c":21.6}`]
+    send_sigterm()
     expect case.last_count("duplicate") == 1
     expect case.all_lines() == [`stream ,"readings":3,"missing":0,"duplicate":1,"reset":0}`]
   })
@@ -80,6 +79,61 @@ test "any other repeated template message is taken in, and isn't a duplicate" {
     case.send(0, strain_template)
     case.send(1, records(1))
     expect case.values() == [`{"microstrain":1.00}`, `{"microstrain":1.00}`]
+    send_sigterm()
     expect case.last_count("duplicate") == 0 and case.lines().is_empty()
+  })
+}
+
+const outage: u32 = 90_000  // 25 hours, in seconds
+
+fn gap(first: Int, count: Int, to: Str = "2027-01-06T09:30:00Z") -> Text {
+  "gap ,\"first\":{first},\"count\":{count},\"from\":\"2027-01-06T09:30:00Z\",\"to\":\"{to}\"}"
+}
+
+test "an outage of 25 hours ends with `resumed` and a gap" {
+  with_case(case => {
+    case.send(0, strain_template)
+    case.send(0, records(1))
+    wait(24h)
+    last_hour = Case { since: checkpoint() }
+    wait(1h)
+    expect last_hour.all_lines().is_empty() and last_hour.since.was_logged("counts ")
+
+    case.send(outage, strain_template, seconds: outage)
+    case.send(outage, records(1), seconds: outage)
+    wait(2s)
+    expect case.lines() == ["silent }", "resumed }", gap(1, 89_999, to: "2027-01-07T10:30:00Z")]
+    send_sigterm()
+    expect case.all_lines().last()
+      == `stream ,"readings":2,"missing":89999,"duplicate":0,"reset":0}`
+  })
+}
+
+test "a new stream takes the room of the one that's been unheard for longest" {
+  set_time_limit(120s)
+  with_case(case => {
+    for domain in 1..=5000 {
+      for set in [strain_template, records(1)] { Case { ..case, domain: u32(domain) }.send(0, set) }
+    }
+
+    wait(25h, jumps: 2)
+    since = checkpoint()
+    other = Case { since, port: 5002 }
+    other.send(0, strain_template)
+    for sequence in [0, 0, 20] { other.send(u32(sequence), records(10)) }
+    expect other.values().size == 20
+
+    kept = Case { since, domain: 2 }
+    forgotten = Case { since, domain: 1 }
+    for returning in [kept, forgotten] {
+      returning.send(5, strain_template)
+      returning.send(5, records(1))
+    }
+
+    wait(2s)
+    expect other.lines() == [gap(10, 10)]
+    expect kept.lines() == ["resumed }", gap(1, 4)] and forgotten.lines().is_empty()
+    send_sigterm()
+    expect other.last_count("untracked") == 0 and other.last_count("duplicate") == 1
   })
 }
