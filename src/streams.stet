@@ -156,6 +156,9 @@ pub fn Streams.follow(
 
 // Does what has come due. A window only ends once all that arrived within it has been read.
 pub fn Streams.sweep(edit self, read_up_to: MonotonicTime, now: MonotonicTime) -> List<Event> {
+  // No stream is forgotten just because time has passed.
+  claim every id: StreamId { @entries.has(id) == (old @entries).has(id) }
+
   @copies.remove_expired(read_up_to)
   var events = List<Event>(), forgotten = List<StreamId>()
   for id, edit stream in @entries {
