@@ -40,7 +40,7 @@
 - Datagrams have the same bytes if they have the same SHA-256.
 - A hole keeps its whole range until it closes, so a message that overlaps a filled part of an open hole is late. Records that a logger sends again with a new export time are written twice, with no `reset` if they lie in an open hole.
 - If the numbers wrap all the way round within the window, a late message fills the newest hole that it lies in.
-- Any well-formed datagram, even a copy, keeps its stream from being forgotten. A forgotten stream's own totals start again from 0, and `counts` keeps what it added.
+- Any well-formed datagram, even a copy, starts its stream's 24 hours again. A stream isn't forgotten until its holes have closed. A forgotten stream's own totals start again from 0, and `counts` keeps what it added.
 - An untracked datagram of a stream that's followed still adds to its `readings` and ends its silence. It only counts for the stream's numbers if it starts at the expected one.
 - Holes also close when the collector stops because its socket or its output failed. A message whose readings couldn't be written covers nothing.
 - A total other than `datagrams` and the `readings` in `counts` stops at 2^63 - 1.

@@ -55,8 +55,8 @@ fn Model.reported(self) -> List<(Text, u32, Int)> {
     .map(stream => ("10.0.0.{stream.source.host}", u32(stream.source.domain), stream.readings))
 }
 
-fn reported(real: Streams) -> List<(Text, u32, Int)> {
-  real.totals().map(event => {
+fn reported(real: Streams, now: MonotonicTime) -> List<(Text, u32, Int)> {
+  real.totals(now).map(event => {
     :stream(totals) = event.kind else panic("these are all totals")
     ("{event.stream.origin.address}", event.stream.domain, totals.readings)
   })
@@ -82,6 +82,6 @@ test "a stream is only forgotten for one that needs its room, oldest first" (ste
     header = Header { export_time: 0, sequence: u32(turn), domain: source.domain }
     followed = real.follow(Fingerprint.of(origin, "{turn}"), header, readings, now, now)
     expect followed.is_tracked == model.hear(source, readings)
-    expect reported(real).sorted() == model.reported().sorted()
+    expect reported(real, now).sorted() == model.reported().sorted()
   }
 }

@@ -314,7 +314,7 @@ fn Collector.log(edit self, events: [Event]) {
 }
 
 fn Collector.report(edit self, receiver: udp.Receiver) {
-  @log(@streams.totals())
+  @log(@streams.totals(Clock.monotonic()))
   @logbook.add(:counts(@counts.report(receiver.lost_count())))
 }
 

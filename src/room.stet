@@ -21,15 +21,23 @@ pub spec fn Room.is_full_for(self, address: Addr) -> Bool {
   @used >= @limit.total or @used_by(address) >= @limit.per_address
 }
 
+// If an address has used its own share, only giving up one of its own makes room for it.
+pub type Shortage = own_share | total
+
+// Returns none if there's room for one more.
+pub fn Room.shortage(self, address: Addr) -> Shortage? {
+  if @used_by(address) >= @limit.per_address { return :own_share }
+  if @used >= @limit.total { :total } else { none }
+}
+
 // Returns false if there's no room for one more.
 pub fn Room.reserve(edit self, address: Addr) -> Bool {
   claim result == not (old self).is_full_for(address)
 
-  share = @used_by(address)
-  if @used >= @limit.total or share >= @limit.per_address { return false }
+  if @shortage(address) is not none { return false }
 
   @used += 1
-  @shares[address] = share + 1
+  @shares[address] = @used_by(address) + 1
   true
 }
 

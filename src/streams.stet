@@ -3,12 +3,13 @@ import addr { Addr }
 import ./copies { Copies, Fingerprint, Original }
 import ./event { Event, Kind, Totals }
 import ./hole { Gap }
+import ./idle { Idle }
 import ./message { Header }
 import ./numbers { Numbers }
 import ./origin { StreamId }
 import ./room { Limit, Room }
 
-const forget_after = 24h
+const dormant_after = 24h
 
 // Each hole and each late message is one of the datagrams, so their limit covers those too. One
 // address has room for twice 5,000 datagrams a second, at the default window.
@@ -27,8 +28,10 @@ spec fn is_within_limits(streams: Limit, datagrams: Limit) -> Bool {
 type Stream {
   numbers: Numbers,
   heard_at: MonotonicTime,
+  turn: Int,  // orders the streams by when they were last heard, even at the same time
   written_at: MonotonicTime,  // the time of its last reading, or else of its first message
   is_silent: Bool = false,
+  is_idle: Bool = false,
   totals: Totals = Totals {},
 }
 
@@ -36,6 +39,8 @@ pub type Streams {
   silent_after: Duration,
   copies: Copies,
   entries: Map<StreamId, Stream> = Map(),
+  turn: Int = 0,
+  idle: Idle = Idle.new(),  // the silent streams that have no gap left to log
   room: Room,
 }
   // These are README.md's limits, which hold whatever limits it's given.
@@ -92,9 +97,17 @@ pub fn Streams.add_duplicate(edit self, id: StreamId, now: MonotonicTime) {
       == (old @entries).get(each).map(stream => stream.progress())
   }
 
+  @hear(id, now)
+  if edit @entries.get(id) is some(stream) { stream.totals.add_duplicate() }
+}
+
+fn Streams.hear(edit self, id: StreamId, now: MonotonicTime) {
   edit stream = @entries.get(id) else return
+  if stream.is_idle { @idle.remove(id, stream.turn) }
+  @turn = @turn.saturating_add(1)
   stream.heard_at = now
-  stream.totals.add_duplicate()
+  stream.turn = @turn
+  stream.is_idle = false
 }
 
 // Takes in a well-formed message that isn't a copy, once its readings have been written.
@@ -106,10 +119,15 @@ pub fn Streams.follow(
   arrived_at: MonotonicTime,
   now: MonotonicTime,
 ) -> Followed {
-  // Room aside, a message changes nothing but its own stream.
+  // A message changes nothing but its own stream, unless that's new and needs another's room.
   spec own = StreamId { origin: datagram.origin, domain: header.domain }
   claim every other: StreamId {
-    other == own or @entries.get(other) == (old @entries).get(other)
+    other == own
+      or @entries.get(other) == (old @entries).get(other)
+      or (not (old @entries).has(own)
+        and (old @room).is_full_for(datagram.origin.address)
+        and not @entries.has(other)
+        and (old self).may_forget(other, arrived_at))
   }
 
   claim every event in result.events { event.stream == own }
@@ -132,12 +150,13 @@ pub fn Streams.follow(
 
   id = StreamId { origin: datagram.origin, domain: header.domain }
   if not @entries.has(id) {
+    @make_room(datagram.sender(), arrived_at)
     if not @room.reserve(datagram.sender()) { return Followed { is_tracked: false, events: [] } }
-    @entries[id] = Stream { numbers: Numbers.new(header), heard_at: now, written_at: now }
+    @entries[id] = Stream { numbers: Numbers.new(header), heard_at: now, turn: 0, written_at: now }
   }
 
+  @hear(id, now)
   edit stream = @entries[id]
-  stream.heard_at = now
   if readings == 0 { return Followed { is_tracked: true, events: [] } }
 
   is_tracked = @copies.remember(datagram, Original { domain: header.domain, written_at: now })
@@ -154,22 +173,43 @@ pub fn Streams.follow(
   Followed { is_tracked, events: stream.tally(id, found) }
 }
 
+// If the address has no room for a stream, forgets the dormant one that's been unheard for longest,
+// of those that would make some.
+fn Streams.make_room(edit self, address: Addr, arrived_at: MonotonicTime) {
+  shortage = @room.shortage(address) else return
+  oldest = match shortage {
+    :own_share => @idle.oldest_of(address)
+    :total => @idle.oldest()
+  }
+
+  id = oldest else return
+  stream = @entries.get(id) else return
+  if not stream.is_dormant(arrived_at) { return }
+  @idle.remove(id, stream.turn)
+  @entries.swap_remove(id)
+  @room.release(id.origin.address)
+}
+
+// README.md's rule, for the claim above.
+spec fn Streams.may_forget(self, id: StreamId, at: MonotonicTime) -> Bool {
+  @entries.get(id) is some(stream) and stream.is_silent and at - stream.heard_at >= 24h
+}
+
 // Does what has come due. A window only ends once all that arrived within it has been read.
 pub fn Streams.sweep(edit self, read_up_to: MonotonicTime, now: MonotonicTime) -> List<Event> {
   // No stream is forgotten just because time has passed.
   claim every id: StreamId { @entries.has(id) == (old @entries).has(id) }
 
   @copies.remove_expired(read_up_to)
-  var events = List<Event>(), forgotten = List<StreamId>()
+  var events = List<Event>()
   for id, edit stream in @entries {
     var found = kinds_of(stream.numbers.close_due(@copies.window, read_up_to))
     if stream.falls_silent(@silent_after, now) { found.push(:silent) }
     events.append(stream.tally(id, found))
-    if stream.is_silent and now - stream.heard_at >= forget_after { forgotten.push(id) }
-  }
-
-  for id in forgotten {
-    if @entries.swap_remove(id) is not none { @room.release(id.origin.address) }
+    if stream.is_silent and stream.numbers.holes.is_empty() and not stream.is_idle {
+      stream.is_idle = true
+      @idle.add(id, stream.turn)
+    }
   }
 
   events
@@ -184,14 +224,21 @@ pub fn Streams.close_holes(edit self) -> List<Event> {
   events
 }
 
-pub fn Streams.totals(self) -> List<Event> {
-  @entries.map((id, stream) => Event { stream: id, kind: :stream(stream.totals) })
+pub fn Streams.totals(self, now: MonotonicTime) -> List<Event> {
+  @entries.filter_map((id, stream) => {
+    if stream.is_dormant(now) { none } else { Event { stream: id, kind: :stream(stream.totals) } }
+  })
 }
 
 fn kinds_of(gaps: [Gap]) -> List<Kind> { gaps.map(gap => Kind.gap(gap)) }
 
 spec fn Stream.progress(self) -> (Numbers, MonotonicTime, Bool) {
   (@numbers, @written_at, @is_silent)
+}
+
+// A dormant stream has no `stream` lines, and is forgotten if a new one needs its room.
+fn Stream.is_dormant(self, now: MonotonicTime) -> Bool {
+  @is_silent and now - @heard_at >= dormant_after
 }
 
 // Returns true just once in each silence.

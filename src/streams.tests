@@ -32,7 +32,7 @@ test "only a stream's first message sets its number without writing readings" {
   expect bench.send(north, 7, 1).is_empty()
   expect bench.send(north, 7, 1) == ["copy"]
   expect bench.send(north, 0, 3) == ["gap", "reset"]
-  expect bench.streams.totals().map(event => event.kind)
+  expect bench.streams.totals(bench.now).map(event => event.kind)
     == [:stream(Totals { readings: 4, missing: 2, duplicate: 1, reset: 1 })]
 }
 
@@ -56,7 +56,7 @@ test "merged ports take one stream's room, and have one set of totals" {
   }
 
   expect bench.send(north, 99, 1) == ["copy"]
-  expect bench.streams.totals().map(event => event.kind)
+  expect bench.streams.totals(bench.now).map(event => event.kind)
     == [:stream(Totals { readings: 100, duplicate: 1 })]
   expect bench.send("10.0.0.8:1", 0, 1).is_empty()
 }
@@ -102,20 +102,32 @@ test "a stream that writes untracked readings isn't silent" {
   }
 }
 
-test "a silent stream is forgotten 24 hours after its last datagram, which frees its room" {
+test "a silent stream gives its room to a new one from 24 hours after its last datagram" {
   var bench = Bench.new(Limits { streams: Limit { total: 1, per_address: 1 } })
   _ = bench.send(north, 0, 1)
   expect bench.wait(23h) == ["silent"]
   _ = bench.send(north, 1, 0)
   _ = bench.wait(24h - 1ms)
   expect bench.send("10.0.0.8:1", 0, 1) == ["untracked"]
-  expect bench.wait(1ms).is_empty() and bench.streams.totals().is_empty()
+  expect bench.wait(1ms).is_empty() and bench.streams.totals(bench.now).is_empty()
+  expect bench.send("10.0.0.8:1", 0, 1).is_empty()
+  expect bench.wait(24h) == ["silent"]
   expect bench.send(north, 4_000_000_000, 1).is_empty()
 }
 
-test "a stream isn't forgotten before it's silent" {
+test "a stream keeps its totals' line until it's silent" {
   var bench = Bench.new(silent_after: 48h)
   _ = bench.send(north, 0, 1)
-  expect bench.wait(47h).is_empty() and bench.streams.totals().size == 1
-  expect bench.wait(1h) == ["silent"] and bench.streams.totals().is_empty()
+  expect bench.wait(47h).is_empty() and bench.streams.totals(bench.now).size == 1
+  expect bench.wait(1h) == ["silent"] and bench.streams.totals(bench.now).is_empty()
+}
+
+test "a stream isn't forgotten while a stall keeps its hole open" {
+  var bench = Bench.new(Limits { streams: Limit { total: 1, per_address: 1 } })
+  for sequence in [0, 5] { _ = bench.send(north, u32(sequence), 1) }
+  stalled_at = bench.now
+  bench.now += 25h
+  expect words_of(bench.streams.sweep(stalled_at, bench.now)) == ["silent"]
+  expect bench.send("10.0.0.8:1", 0, 1) == ["untracked"]
+  expect bench.wait(0s) == ["gap"] and bench.send("10.0.0.8:1", 0, 1).is_empty()
 }

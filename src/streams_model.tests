@@ -169,7 +169,7 @@ test "each stream's copies, gaps and silence are those of a model of it alone" (
   }
 
   events.append(real.close_holes())
-  events.append(real.totals())
+  events.append(real.totals(start + 1s * second))
   for source, edit model in models {
     model.close(second)
     expect source.kinds_in(events, merge_ports) == model.logged + [:stream(model.totals())]
