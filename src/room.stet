@@ -36,8 +36,8 @@ pub fn Room.reserve(edit self, address: Addr) -> Bool {
 
   if @shortage(address) is not none { return false }
 
-  @used += 1
   @shares[address] = @used_by(address) + 1
+  @used += 1
   true
 }
 

@@ -3,7 +3,7 @@ import addr { Addr }
 import ./copies { Copies, Fingerprint, Original }
 import ./event { Event, Kind, Totals }
 import ./hole { Gap }
-import ./idle { Idle }
+import ./idle { Heard, Idle }
 import ./message { Header }
 import ./numbers { Numbers }
 import ./origin { StreamId }
@@ -31,7 +31,6 @@ type Stream {
   turn: Int,  // orders the streams by when they were last heard, even at the same time
   written_at: MonotonicTime,  // the time of its last reading, or else of its first message
   is_silent: Bool = false,
-  is_idle: Bool = false,
   totals: Totals = Totals {},
 }
 
@@ -40,7 +39,7 @@ pub type Streams {
   copies: Copies,
   entries: Map<StreamId, Stream> = Map(),
   turn: Int = 0,
-  idle: Idle = Idle.new(),  // the silent streams that have no gap left to log
+  idle: Idle? = none,  // only listed when room is short, and then at most once for each sweep
   room: Room,
 }
   // These are README.md's limits, which hold whatever limits it's given.
@@ -103,11 +102,9 @@ pub fn Streams.add_duplicate(edit self, id: StreamId, now: MonotonicTime) {
 
 fn Streams.hear(edit self, id: StreamId, now: MonotonicTime) {
   edit stream = @entries.get(id) else return
-  if stream.is_idle { @idle.remove(id, stream.turn) }
   @turn = @turn.saturating_add(1)
   stream.heard_at = now
   stream.turn = @turn
-  stream.is_idle = false
 }
 
 // Takes in a well-formed message that isn't a copy, once its readings have been written.
@@ -177,17 +174,31 @@ pub fn Streams.follow(
 // of those that would make some.
 fn Streams.make_room(edit self, address: Addr, arrived_at: MonotonicTime) {
   shortage = @room.shortage(address) else return
-  oldest = match shortage {
-    :own_share => @idle.oldest_of(address)
-    :total => @idle.oldest()
+  among: Addr? = match shortage {
+    :own_share => address
+    :total => none
   }
+
+  var idle = @idle.take() else @list_idle()
+  oldest = idle.oldest(among, heard => @entries.get(heard.id)?.turn == heard.turn)
+  @idle = idle
 
   id = oldest else return
   stream = @entries.get(id) else return
   if not stream.is_dormant(arrived_at) { return }
-  @idle.remove(id, stream.turn)
   @entries.swap_remove(id)
   @room.release(id.origin.address)
+}
+
+// Lists the silent streams that have no gap left to log.
+fn Streams.list_idle(self) -> Idle {
+  Idle.of(@entries.filter_map((id, stream) => {
+    if stream.is_silent and stream.numbers.holes.is_empty() {
+      Heard { id, turn: stream.turn }
+    } else {
+      none
+    }
+  }))
 }
 
 // README.md's rule, for the claim above.
@@ -201,15 +212,12 @@ pub fn Streams.sweep(edit self, read_up_to: MonotonicTime, now: MonotonicTime) -
   claim every id: StreamId { @entries.has(id) == (old @entries).has(id) }
 
   @copies.remove_expired(read_up_to)
+  @idle = none
   var events = List<Event>()
   for id, edit stream in @entries {
     var found = kinds_of(stream.numbers.close_due(@copies.window, read_up_to))
     if stream.falls_silent(@silent_after, now) { found.push(:silent) }
     events.append(stream.tally(id, found))
-    if stream.is_silent and stream.numbers.holes.is_empty() and not stream.is_idle {
-      stream.is_idle = true
-      @idle.add(id, stream.turn)
-    }
   }
 
   events
