@@ -210,6 +210,17 @@ def test_one_address_leaves_room_for_another():
         assert len(gaps) == 95_001 and (gaps[-1]["first"], gaps[-1]["count"]) == (1, 4)
 
 
+def test_template_messages_have_a_room_of_their_own():
+    # Each takes a place, as does their one template, so the last two are beyond the address's share.
+    with Collector(options=["--reorder-window", "1m"]) as collector:
+        for sequence in range(100_001):
+            collector.logger.sendto(message(STRAIN_TEMPLATE, sequence=sequence), ("127.0.0.1", PORT))
+            if sequence % 100 == 0:
+                collector.send_all([numbered(sequence // 100)])
+        counts = collector.stop()[1]
+        assert (counts["lost"], counts["untracked"], counts["readings"]) == (0, 2, 1001)
+
+
 def test_merged_ports_take_the_room_of_one_stream():
     # That's more ports than an address has room for streams. The system picks them, and may repeat.
     ports, sent = set(), 0
