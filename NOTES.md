@@ -52,5 +52,6 @@
 - In the fields file, each name and each enterprise and id appears once, a name has no `/` or `#`, and a scale isn't 0. Extra columns are ignored, but no two columns may have the same name. It's only read at startup.
 - If the output's reader is slow, the collector waits for it, and datagrams that overflow the system's buffer count as `lost`. Nothing is logged during that wait.
 - A shutdown finishes the message in hand, and drops those still waiting, which no total counts. If the reader doesn't take that message within about 7 seconds, the last line may be cut short, and the exit code is 1.
+- If the log shares its pipe or terminal with the readings and finds it full, its lines wait until no datagram is waiting.
 - A log line that a failure cut short counts as dropped. The log then starts a new line, which leaves an empty one if nothing was cut.
 - If the output is a file whose last line was cut short, as by a full disk, the collector ends that line as it starts, and leaves it there. If it can't read the file, it logs that and carries on.

@@ -31,13 +31,13 @@ pub fn Logbook.add(edit self, take line: Line) { @backlog.add(line) }
 // Logs a line now, unless it has to wait behind others.
 pub fn Logbook.note(edit self, line: LogLine) {
   @backlog.add(:note(line.unquoted()))
-  @write_due(is_idle: false)
+  @write_due(is_caught_up: false)
 }
 
-// `is_idle` says that no datagram is waiting.
-pub fn Logbook.write_due(edit self, is_idle: Bool) {
+// `is_caught_up` says that no datagram is waiting.
+pub fn Logbook.write_due(edit self, is_caught_up: Bool) {
   // What little room a shared output has goes to readings first.
-  gives_way = @shares_output and @was_full and not is_idle
+  gives_way = @shares_output and @was_full and not is_caught_up
   stream = @stream
   has_ended_batch = @backlog.write_due(Clock.monotonic(), bytes => if gives_way {
     :took(0)

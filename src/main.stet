@@ -101,7 +101,7 @@ fn Collector.collect_until(edit self, receiver: udp.Receiver, deadline: Monotoni
 
   // Its arrival is timed by the date that the system put on it.
   claim before Collector.handle(_, _, _, arrived_at) { last Arrivals.note_read returned arrived_at }
-  claim before Arrivals.note_read(_, dated, _) {
+  claim before Arrivals.note_read(_, dated, _, _) {
     last udp.Receiver.next returned some(datagram) and datagram.dated == dated
   }
 
@@ -113,18 +113,15 @@ fn Collector.collect_until(edit self, receiver: udp.Receiver, deadline: Monotoni
   claim Collector.handle.calls.size
     == udp.Receiver.next.calls.count(call => call.result is some(some(_)))
 
-  var is_idle = false
-
   // Yielding lets a shutdown be noticed even if there's always another datagram waiting.
   while tasks.yield_now() and Clock.monotonic() < deadline {
-    until = min(deadline, @keep_up(Clock.monotonic(), is_idle))
+    until = min(deadline, @keep_up(Clock.monotonic()))
     before = read_clocks()
 
     // Given no time at all, it wouldn't look for a datagram, and the socket would seem empty.
     received = tasks.limit_waits(max(until - before.steady, 1ms), () => receiver.next())
-    is_idle = received is none
     if received is some(datagram) {
-      arrived_at = @arrivals.note_read(datagram.dated, read_clocks())
+      arrived_at = @arrivals.note_read(datagram.dated, before, read_clocks())
       @handle(datagram.session, datagram.bytes, arrived_at)
     } else {
       @arrivals.note_empty(before)
@@ -135,14 +132,14 @@ fn Collector.collect_until(edit self, receiver: udp.Receiver, deadline: Monotoni
 fn read_clocks() -> Clocks { Clocks { steady: Clock.monotonic(), date: Clock.now() } }
 
 // Does what's due whether or not datagrams arrive, and returns when more will be.
-fn Collector.keep_up(edit self, now: MonotonicTime, is_idle: Bool) -> MonotonicTime {
+fn Collector.keep_up(edit self, now: MonotonicTime) -> MonotonicTime {
   if now >= @next_sweep {
     @log(@streams.sweep(@arrivals.read_up_to, now))
     @announcements.remove_expired(@arrivals.read_up_to)
     @next_sweep = now + sweep_interval
   }
 
-  @logbook.write_due(is_idle)
+  @logbook.write_due(@arrivals.is_caught_up)
   min(@next_sweep, @logbook.next_write() else @next_sweep)
 }
 
