@@ -57,7 +57,8 @@ def wait_until(condition, seconds=20):
 class Collector:
     def __init__(self, host="127.0.0.1", output=subprocess.PIPE, log=subprocess.PIPE, options=()):
         self.process = subprocess.Popen(
-            [os.environ["PROGRAM"], "--listen", f"{host}:{PORT}", "--fields", FIELDS_PATH, *options],
+            [os.environ["PROGRAM"], "--listen", f"{host}:{PORT}", "--fields", FIELDS_PATH,
+             *options],
             stdout=output, stderr=log, text=True)
         self.logger = socket.socket(socket.AF_INET, socket.SOCK_DGRAM)
 

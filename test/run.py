@@ -211,10 +211,11 @@ def test_one_address_leaves_room_for_another():
 
 
 def test_template_messages_have_a_room_of_their_own():
-    # Each takes a place, as does their one template, so the last two are beyond the address's share.
+    # Each takes a place, as does their one template, so the last two find the share full.
     with Collector(options=["--reorder-window", "1m"]) as collector:
         for sequence in range(100_001):
-            collector.logger.sendto(message(STRAIN_TEMPLATE, sequence=sequence), ("127.0.0.1", PORT))
+            datagram = message(STRAIN_TEMPLATE, sequence=sequence)
+            collector.logger.sendto(datagram, ("127.0.0.1", PORT))
             if sequence % 100 == 0:
                 collector.send_all([numbered(sequence // 100)])
         counts = collector.stop()[1]
