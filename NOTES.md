@@ -3,6 +3,7 @@
 ## Open questions
 1. **Is a repeated template message a copy if its layout was replaced, and then brought back by other bytes?** We say yes, as a different layout did replace it. It adds to `duplicate` and refreshes nothing.
 2. **What room do template messages get?** They have to be remembered now, and rule 6 needs a limit. We gave them the same numbers as datagrams that wrote readings, in a room of their own, so they take none from those. Beyond it, a message adds to `untracked`, and rule 14 doesn't hold for it.
+3. **Does rule 12 have to cover a log that the system won't write without waiting?** We say no. That's a file on a disk that hangs, or a full terminal that the collector may not open itself. Covering them would take a thread for the log. README.md gives a way round.
 
 ## Rules that must always hold
 1. One logger's templates never decode, replace or refresh another's. A template belongs to its sending address and port, its receiving address and port, and its observation domain, even with `--merge-ports`.
