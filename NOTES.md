@@ -1,42 +1,34 @@
 # Notes
 
-## Open questions
-1. **Is a repeated template message a copy if its layout was replaced, and then brought back by other bytes?** We say yes, as a different layout did replace it. It adds to `duplicate` and refreshes nothing.
-2. **What room do template messages get?** They have to be remembered now, and rule 6 needs a limit. We gave them the same numbers as datagrams that wrote readings, in a room of their own, so they take none from those. Beyond it, a message adds to `untracked`, and rule 14 doesn't hold for it.
-3. **Does rule 12 have to cover a log that the system won't write without waiting?** We say no. That's a file on a disk that hangs, or a full terminal that the collector may not open itself. Covering them would take a thread for the log. README.md gives a way round.
-
 ## Rules that must always hold
-1. One logger's templates never decode, replace or refresh another's. A template belongs to its sending address and port, its receiving address and port, and its observation domain, even with `--merge-ports`.
-2. Data is decoded with the template that was announced last before it in a well-formed message, even within one message. A copy announces nothing. A template that has been replaced is never used again.
-3. A template that isn't refreshed within its lifetime decodes nothing. Sending data doesn't refresh it.
-4. Data with no live template, or with lengths that overrun its set, is counted and never becomes a reading.
-5. Unless its message is malformed, has an overrun or is a copy, every other record is written once, in the order it arrived, and each number in it is what the logger sent times the engineers' scale factor.
-6. No datagram can crash the collector, hang it or use up its memory.
-7. Unless a stream has untracked datagrams, each number that it passes between resets is either covered by a message that was written or, once its hole closes, in exactly one gap. It's never both. The log may lack a gap's line only if it's slow, paused or failed. If it takes lines again, one says how many were dropped, and `missing` still counts the gap.
-8. Only a copy is withheld. Nothing about numbers, silence or room delays or drops a reading.
-9. Room aside, one stream never changes another's copies, gaps or silence.
-10. With `--merge-ports`, streams that would differ only in their sending port are one, so a logger has one set of totals in each domain, however many ports it has used. Without it, each port is a stream of its own.
-11. Templates don't follow a logger to its new port, and a copy from a new port announces nothing there.
-12. A slow, paused or failed log never costs a reading. One that keeps up gets every line on time.
-13. A copy or a late message that arrives within the window is treated the same whether or not the output has stalled. A stall lengthens the window by at most its own length.
-14. A template message that the network repeats within the window never undoes a replacement.
+1. One logger's templates never decode, replace or refresh another's. A template belongs to its sending address and port, its receiving address and port, and its observation domain. Even with `--merge-ports`, it doesn't follow a logger to a new port.
+2. Data is decoded with the template that was announced last before it in a well-formed message, even within one message. A template that has been replaced is never used again. A copy announces nothing, whichever port it comes from.
+3. A template message that the network repeats within the window never undoes a replacement, unless there was no room to remember it. It then added to `untracked`.
+4. A template that isn't refreshed within its lifetime decodes nothing. Sending data doesn't refresh it.
+5. Data with no live template, or with lengths that overrun its set, is counted and never becomes a reading.
+6. Unless its message is malformed, has an overrun or is a copy, every other record is written once, in the order it arrived, and each number in it is what the logger sent times the engineers' scale factor. Nothing about sequence numbers, silence or the room to follow a datagram delays or drops a reading.
+7. No datagram can crash the collector, hang it or use up its memory.
+8. Unless a stream has untracked datagrams, each number that it passes between resets is either covered by a message that was written or, once its hole closes, in exactly one gap. It's never both. The log may lack a gap's line only if it's slow, paused or failed. If it takes lines again, one says how many were dropped, and `missing` still counts the gap.
+9. Room aside, one stream never changes another's copies, gaps or silence. Each sending port is a stream of its own, except that with `--merge-ports` streams that would differ only in that port are one, with one set of totals.
+10. A slow, paused or failed log never costs a reading, unless the system won't write it without waiting. That's a file on a disk that hangs, or a full terminal that the collector may not open itself. A slow reader that the log shares with the readings is also a slow output, which is waited for. A log that keeps up gets every line on time, unless the output has stalled or the line is in a burst of over 50,000.
+11. A copy or a late message that arrives within the window is treated the same whether or not the output has stalled. A stall lengthens the window by at most its own length.
 
 ## Other rules
 - An overrun drops all of its message's records, even those in other sets, as RFC 7011 (9.1) says. But the message's templates still take over.
 - Bytes at the end of a data set that are fewer than the smallest record are padding, and the set is counted if they aren't zeros. Zero padding as long as a record, which the RFC forbids, becomes a reading of 0.
 - The current template is the one that arrived last, whatever its export time. A replacement in a malformed message counts as lost.
 - Except for the window, a datagram is timed from when it's read, and not from when it arrived. So after the output's reader stalls, its `received` is late, data that arrived in time may find its template expired, a template that waited lasts longer, and a stream may be logged as silent.
-- Everyone who reaches the port is trusted. Sixteen addresses, which may be forged, can fill the room for templates, and four the room for streams or for recent datagrams.
-- A template's age runs on the steady clock, from when the collector read it. It has expired once its age equals the lifetime.
+- Sixteen addresses, which may be forged, can fill the room for templates, and four the room for streams or for recent datagrams.
+- A template has expired once its age equals the lifetime.
 - The same link-local IPv6 address on two interfaces is two senders, even with `--merge-ports`, though they share one address's room for templates, and their readings and lines don't say which interface it was. Any source address is accepted, even `[::]:0`.
 - Data that arrives before its template isn't held for later.
 - Two layouts differ if their fields' enterprises, ids, lengths or order do, leaving out fields of length 0. Options templates count as one more layout. A replacement counts even if it had no room, or the old template had expired. If a message announces an id twice, only its last layout counts.
-- Withdrawals are ignored, as RFC 7011 (8.4) says for UDP.
+- A repeated template message whose layout was replaced is a copy even if other bytes have since brought that layout back.
 - An options template isn't used, but it ends any template with the same id. Its data counts as having no template.
 - Templates may take 256 MiB in all, and 16 MiB for one sending address, at 512 bytes each and 32 for each field. That's about 25,000 small ones for an address. Expired ones give up their room within a minute.
 - A template with no room decodes only the rest of its own message, and still ends the one that it replaces.
 - A datagram holds exactly one message. A malformed one belongs to no stream. One with an overrun is well-formed, so it can be a stream's first.
-- The window and `--silent-after` run on the steady clock. Both start when a message's readings have been written. The window has passed for a datagram if that much time had when it reached the machine, and a copy doesn't start it again.
+- A template's age, the window and `--silent-after` run on the steady clock. The last two start when a message's readings have been written. The window has passed for a datagram if that much time had when it reached the machine, and a copy doesn't start it again.
 - If the machine's date is set while datagrams are arriving, they may be taken to have come earlier, but no earlier than the collector last found none waiting.
 - Datagrams have the same bytes if they have the same SHA-256.
 - A hole keeps its whole range until it closes, so a message that overlaps a filled part of an open hole is late. Records that a logger sends again with a new export time are written twice, with no `reset` if they lie in an open hole.
