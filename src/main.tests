@@ -1,40 +1,31 @@
-// These tests run the real main on a simulated network and clock.
-import json
+// Tests the whole collector: its options, templates, copies and totals, and when it logs.
 import time
-import server/scenarios {
-  Checkpoint, checkpoint, move_clock, run_command, send_sigterm, udp_connect_to, wait, write_bytes,
-}
+import server/scenarios { checkpoint, move_clock, run_command, send_sigterm, wait }
+import ./driver { Logger, Transcript }
 import ./wire { iana_field, message_of, set_of, template_set, variable, vendor_field }
 
 with scenarios
 
+// These two fields have the same size, so either template can decode the other's data.
 const fields_file = """
   enterprise,id,name,type,scale
   32473,1,strain,signed16,0.5
   32473,2,heat,signed16,0.1
   """
 
-fn with_collector(options: [Str] = [], scenario: fn()) {
-  usual: List<Str> = ["--listen", "127.0.0.1:8090", "--fields", "fields.csv"]
-  scenarios.run(main, settings: usual + options, files: [("fields.csv", fields_file)], scenario)
+fn with_collector(options: Str = "", scenario: fn()) {
+  driver.with_collector(options, fields_file, scenario)
 }
 
-// Each name is a logger with a port of its own. The collector never replies.
-fn send_bytes(logger: Str, datagram: [u8]) {
-  udp_connect_to(logger, 8090)
-  expect write_bytes(logger, datagram, 10ms).bytes().is_empty()
-}
-
-fn values_since(since: Checkpoint) -> List<Text> {
-  since.output().lines().map(line => json.parse(line).at("values").json())
-}
+const north: Logger = Logger { port: 5001 }
+const south: Logger = Logger { port: 5002 }
 
 // Sends a message, and returns the values of the readings that it gave. It's numbered by the clock,
 // so that it's never a copy.
-fn send(logger: Str, sets: [List<u8>], domain: u32 = 1) -> List<Text> {
-  since = checkpoint()
-  send_bytes(logger, message_of(sets, domain, sequence: u32.wrap(since.at)))
-  values_since(since)
+fn send(logger: Logger, sets: [List<u8>], domain: u32 = 1) -> List<Text> {
+  seen = Transcript()
+  logger.send_bytes(message_of(sets, domain, sequence: u32.wrap(seen.since.at)))
+  seen.values()
 }
 
 const strain_template: List<u8> = template_set(256, [vendor_field(1, 2)])
@@ -42,30 +33,31 @@ const heat_template: List<u8> = template_set(256, [vendor_field(2, 2)])
 const seven: List<u8> = set_of(256, [0, 7])
 
 test "loggers and domains that use the same template id don't mix, even if ports are merged" {
-  with_collector(each("", "--merge-ports").words().list(), () => {
-    expect send("north", [strain_template, seven]) == [`{"strain":3.5}`]
-    expect send("south", [seven]).is_empty()
-    expect send("north", [seven], domain: 2).is_empty()
-    expect send("south", [heat_template, seven]) == [`{"heat":0.7}`]
-    expect send("north", [seven]) == [`{"strain":3.5}`]
+  with_collector(each("", "--merge-ports"), () => {
+    expect send(north, [strain_template, seven]) == [`{"strain":3.5}`]
+    expect send(south, [seven]).is_empty()
+    expect send(north, [seven], domain: 2).is_empty()
+    expect send(south, [heat_template, seven]) == [`{"heat":0.7}`]
+    expect send(north, [seven]) == [`{"strain":3.5}`]
   })
 }
 
 test "loggers that send at the same time each get their own readings, in order" {
   with_collector(() => {
-    since = checkpoint()
+    seen = Transcript()
     simulate(
       only: [],
       () => tasks.all(
         () => for sets in [[strain_template], [seven], [set_of(256, [0, 9])]] {
-          send_bytes("north", message_of(sets))
+          north.send_bytes(message_of(sets))
         },
         () => for sets in [[heat_template], [seven], [set_of(256, [0, 9])]] {
-          send_bytes("south", message_of(sets))
+          south.send_bytes(message_of(sets))
         },
       ),
     )
-    values = values_since(since)
+    wait(1s)  // A simulation resumes the collector a little late.
+    values = seen.values()
     expect values.filter(line => line.contains("strain")) == [`{"strain":3.5}`, `{"strain":4.5}`]
     expect values.filter(line => line.contains("heat")) == [`{"heat":0.7}`, `{"heat":0.9}`]
   })
@@ -73,90 +65,85 @@ test "loggers that send at the same time each get their own readings, in order" 
 
 test "a replacement takes over even if a record in its message overruns" {
   with_collector(() => {
-    _ = send("north", [strain_template, template_set(257, [vendor_field(9, variable)])])
-    expect send("north", [heat_template, set_of(257, [9, 1])]).is_empty()
-    expect send("north", [seven]) == [`{"heat":0.7}`]
+    _ = send(north, [strain_template, template_set(257, [vendor_field(9, variable)])])
+    expect send(north, [heat_template, set_of(257, [9, 1])]).is_empty()
+    expect send(north, [seven]) == [`{"heat":0.7}`]
   })
 }
 
 test "a reading has the time at which it was received" {
   with_collector(() => {
     wait(20s)
-    since = checkpoint()
-    _ = send("north", [strain_template, seven])
-    expect since.output().starts_with(`{"received":"` + time.format_ms(Moment.from_ms(since.at)))
+    seen = Transcript()
+    _ = send(north, [strain_template, seven])
+    expect seen.since.output()
+      .starts_with(`{"received":"` + time.format_ms(Moment.from_ms(seen.since.at)))
   })
 }
 
 test "a template lasts for 30 minutes, whatever happens to the date" {
   with_collector(() => {
-    _ = send("north", [strain_template])
+    _ = send(north, [strain_template])
     move_clock(5h)
     wait(30m - 1s, jumps: 3)
-    expect send("north", [seven]).size == 1
+    expect send(north, [seven]).size == 1
     move_clock(-9h)
     wait(1s)
-    expect send("north", [seven]).is_empty()
+    expect send(north, [seven]).is_empty()
   })
 }
 
 test "the lifetime can be set, and a refresh starts it again" {
-  with_collector(["--template-lifetime", "10s"], () => {
-    _ = send("north", [strain_template])
+  with_collector("--template-lifetime 10s", () => {
+    _ = send(north, [strain_template])
     wait(9s)
-    _ = send("north", [strain_template])
+    _ = send(north, [strain_template])
     wait(9s)
-    expect send("north", [seven]).size == 1
+    expect send(north, [seven]).size == 1
     wait(1s)
-    expect send("north", [seven]).is_empty()
+    expect send(north, [seven]).is_empty()
   })
 }
 
 // Each of these takes 512 KiB of an address's 16 MiB, so together they leave no room at all.
-fn fill_share(logger: Str) {
+fn fill_share(logger: Logger) {
   fields = List.filled(16_368, iana_field(1, 1))
   for id in 1000..1032 { _ = send(logger, [template_set(u16(id), fields)]) }
 }
 
 // Announces a template, and returns whether it still decodes data in the next message.
-fn can_add_template(logger: Str) -> Bool {
+fn can_add_template(logger: Logger) -> Bool {
   _ = send(logger, [strain_template])
   send(logger, [seven]).size == 1
 }
 
 test "expired templates give up their room within a minute, whether or not datagrams arrive" {
   is_busy = each(false, true)
-  with_collector(["--template-lifetime", "2m"], () => {
+  with_collector("--template-lifetime 2m", () => {
     // These expire just after the third minute begins, and so have the longest wait.
-    fill_share("north")
-    expect not can_add_template("south")
+    fill_share(north)
+    expect not can_add_template(south)
     wait(1m + 50s)
-    expect not can_add_template("south")
+    expect not can_add_template(south)
 
     for _ in 0..14 {
       wait(5s)
-      if is_busy { _ = send("south", [seven]) }
+      if is_busy { _ = send(south, [seven]) }
     }
 
-    expect can_add_template("south")
+    expect can_add_template(south)
   })
-}
-
-fn latest_count(since: Checkpoint, name: Str) -> Int {
-  line = since.log_lines().last_where(logged => logged.starts_with("counts "))
-    else panic("no counts were logged")
-  json.parse(line.trim_prefix("counts ")).at(name).int()
 }
 
 test "what's dropped is counted each minute and at the end, and never becomes a reading" {
   with_collector(() => {
-    since = checkpoint()
+    seen = Transcript()
     text_template = template_set(257, [vendor_field(9, variable)])
-    expect send("north", [seven, seven]).is_empty()
-    expect send("north", [strain_template, text_template, seven]).size == 1
-    expect send("north", [seven, set_of(257, [9, 1])]).is_empty()
-    expect send("north", [set_of(257, [1, 1])]).size == 1
-    send_bytes("stranger", "hello")
+    expect send(north, [seven, seven]).is_empty()
+    expect send(north, [strain_template, text_template, seven]).size == 1
+    expect send(north, [seven, set_of(257, [9, 1])]).is_empty()
+    expect send(north, [set_of(257, [1, 1])]).size == 1
+    Logger { port: 5003 }.send_bytes("hello")
     wait(1m)
     for (name, count) in [
       ("datagrams", 5),
@@ -166,51 +153,51 @@ test "what's dropped is counted each minute and at the end, and never becomes a 
       ("malformed", 1),
       ("unknown_field", 1),
     ] {
-      expect latest_count(since, name) == count
+      expect seen.count(name) == count
     }
 
-    expect since.log_lines().count(line => line.contains("has no live template")) == 1
-    expect since.was_logged("discarded a malformed message: its version isn't 10")
+    expect seen.log().count(line => line.contains("has no live template")) == 1
+    expect seen.since.was_logged("discarded a malformed message: its version isn't 10")
 
-    _ = send("south", [seven])
+    _ = send(south, [seven])
     send_sigterm()
-    expect latest_count(since, "no_template") == 3
+    expect seen.count("no_template") == 3
   })
 }
 
 test "a copy is only counted, until the window has passed since its original" {
   (options, window) = each(("", 10s), ("--reorder-window 1m", 1m))
-  with_collector(options.words().list(), () => {
-    since = checkpoint()
+  with_collector(options, () => {
+    seen = Transcript()
     original = message_of([strain_template, seven, set_of(300, [1])])
-    send_bytes("north", original)
+    north.send_bytes(original)
     wait(window - 500ms)
-    send_bytes("north", original)
-    expect values_since(since).size == 1
+    north.send_bytes(original)
+    expect seen.values().size == 1
     wait(500ms)
-    send_bytes("north", original)
+    north.send_bytes(original)
     send_sigterm()
     for (name, count) in [("datagrams", 3), ("readings", 2), ("no_template", 2), ("duplicate", 1)] {
-      expect latest_count(since, name) == count
+      expect seen.count(name) == count
     }
   })
 }
 
 test "bytes that wrote no readings are decoded when they come again" {
   with_collector(() => {
-    since = checkpoint()
-    for sets in [[seven], [strain_template], [seven]] { send_bytes("north", message_of(sets)) }
-    expect values_since(since) == [`{"strain":3.5}`]
+    seen = Transcript()
+    for sets in [[seven], [strain_template], [seven]] { north.send_bytes(message_of(sets)) }
+    expect seen.values() == [`{"strain":3.5}`]
   })
 }
 
 test "a copy doesn't refresh its template" {
-  with_collector(["--template-lifetime", "5s"], () => {
-    send_bytes("north", message_of([strain_template, seven]))
+  with_collector("--template-lifetime 5s", () => {
+    north.send_bytes(message_of([strain_template, seven]))
     wait(4s)
-    send_bytes("north", message_of([strain_template, seven]))
+    north.send_bytes(message_of([strain_template, seven]))
     wait(1s)
-    expect send("north", [seven]).is_empty()
+    expect send(north, [seven]).is_empty()
   })
 }
 
@@ -220,86 +207,87 @@ test "a repeat can't undo a replacement that came with readings, or that had no 
     (message_of([template_set(256, List.filled(16_368, iana_field(1, 1)))]), List<Text>()),
   )
   with_collector(() => {
-    send_bytes("north", message_of([strain_template]))
-    fill_share("south")
-    for datagram in [replacement, message_of([strain_template])] { send_bytes("north", datagram) }
-    expect send("north", [seven]) == values
+    north.send_bytes(message_of([strain_template]))
+    fill_share(south)
+    for datagram in [replacement, message_of([strain_template])] { north.send_bytes(datagram) }
+    expect send(north, [seven]) == values
   })
 }
 
 test "a copy from a merged port announces no template there" {
-  with_collector(["--merge-ports"], () => {
-    since = checkpoint()
-    for logger in ["north", "south"] { send_bytes(logger, message_of([strain_template, seven])) }
-    expect values_since(since).size == 1 and send("south", [seven]).is_empty()
-    expect send("south", [strain_template, seven]).size == 1
+  with_collector("--merge-ports", () => {
+    seen = Transcript()
+    for logger in [north, south] { logger.send_bytes(message_of([strain_template, seven])) }
+    expect seen.values().size == 1 and send(south, [seven]).is_empty()
+    expect send(south, [strain_template, seven]).size == 1
   })
 }
 
 test "a problem's line names its own sender's port, even if ports are merged" {
-  with_collector(["--merge-ports"], () => {
-    _ = send("north", [strain_template, seven])
-    since = checkpoint()
-    _ = send("south", [seven])
-    _ = send("south", [strain_template, seven])
-    south = json.parse(since.output()).at("exporter").text()
-    expect south.starts_with("127.0.0.1:") and since.was_logged("from {south}: dropped a data set")
+  with_collector("--merge-ports", () => {
+    _ = send(north, [strain_template, seven])
+    seen = Transcript()
+    _ = send(south, [seven])
+    _ = send(south, [strain_template, seven])
+    expect seen.readings("exporter") == [`"127.0.0.1:5002"`]
+    expect seen.since.was_logged("from 127.0.0.1:5002: dropped a data set")
   })
 }
 
 // Returns the first word of each line that was logged about a stream or the totals.
-fn words_since(since: Checkpoint) -> List<Text> {
-  since.log_lines().filter(line => line.ends_with("}")).map(line => copy line.cut(' ').0)
+fn words_in(seen: Transcript) -> List<Text> {
+  seen.log().filter(line => line.ends_with("}")).map(line => copy line.cut(' ').0)
 }
 
 test "a gap is logged within a second of its window, and each stream just before each counts" {
   with_collector(() => {
-    since = checkpoint()
-    for logger in ["north", "south"] { send_bytes(logger, message_of([strain_template])) }
-    send_bytes("north", message_of([seven], sequence: 4))
+    seen = Transcript()
+    for logger in [north, south] { logger.send_bytes(message_of([strain_template])) }
+    north.send_bytes(message_of([seven], sequence: 4))
     wait(9900ms)
-    expect words_since(since).is_empty()
+    expect words_in(seen).is_empty()
     wait(1s)
-    expect words_since(since) == ["gap"]
+    expect words_in(seen) == ["gap"]
     wait(50s)
-    expect words_since(since) == ["gap", "stream", "stream", "counts"]
-    expect latest_count(since, "missing") == 4
+    expect words_in(seen) == ["gap", "stream", "stream", "counts"]
+    expect seen.count("missing") == 4
 
-    send_bytes("north", message_of([seven], sequence: 7))
-    last = checkpoint()
+    north.send_bytes(message_of([seven], sequence: 7))
+    last = Transcript()
     send_sigterm()
-    expect words_since(last) == ["gap", "stream", "stream", "counts"]
-    expect latest_count(last, "missing") == 6
+    expect words_in(last) == ["gap", "stream", "stream", "counts"]
+    expect last.count("missing") == 6
   })
 }
 
 test "merged ports that send at the same time are one stream, and write each message once" {
-  with_collector(["--merge-ports"], () => {
-    since = checkpoint()
+  with_collector("--merge-ports", () => {
+    seen = Transcript()
     simulate(only: [], () => {
-      _ = tasks.map(["north", "south"], logger => {
-        send_bytes(logger, message_of([strain_template]))
+      _ = tasks.map([north, south], logger => {
+        logger.send_bytes(message_of([strain_template]))
         for sequence in [0, 2, 1] {
-          send_bytes(logger, message_of([seven], sequence: u32(sequence)))
+          logger.send_bytes(message_of([seven], sequence: u32(sequence)))
         }
       })
     })
 
+    wait(1s)  // A simulation resumes the collector a little late.
     send_sigterm()
-    expect values_since(since).size == 3 and words_since(since) == ["stream", "counts"]
-    expect latest_count(since, "duplicate") == 3
+    expect seen.values().size == 3 and words_in(seen) == ["stream", "counts"]
+    expect seen.count("duplicate") == 3
   })
 }
 
 test "a stream is silent after five minutes, whatever happens to the date" {
   with_collector(() => {
-    since = checkpoint()
-    _ = send("north", [strain_template, seven])
+    seen = Transcript()
+    _ = send(north, [strain_template, seven])
     move_clock(5h)
     wait(5m - 500ms, jumps: 3)
-    expect not words_since(since).has("silent")
+    expect not words_in(seen).has("silent")
     wait(1400ms)
-    expect words_since(since).has("silent")
+    expect words_in(seen).has("silent")
   })
 }
 
