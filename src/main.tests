@@ -145,16 +145,14 @@ test "what's dropped is counted each minute and at the end, and never becomes a 
     expect send(north, [set_of(257, [1, 1])]).size == 1
     Logger { port: 5003 }.send_bytes("hello")
     wait(1m)
-    for (name, count) in [
+    seen.expect_counts([
       ("datagrams", 5),
       ("readings", 2),
       ("no_template", 2),
       ("overrun", 1),
       ("malformed", 1),
       ("unknown_field", 1),
-    ] {
-      expect seen.count(name) == count
-    }
+    ])
 
     expect seen.log().count(line => line.contains("has no live template")) == 1
     expect seen.since.was_logged("discarded a malformed message: its version isn't 10")
@@ -177,9 +175,7 @@ test "a copy is only counted, until the window has passed since its original" {
     wait(500ms)
     north.send_bytes(original)
     send_sigterm()
-    for (name, count) in [("datagrams", 3), ("readings", 2), ("no_template", 2), ("duplicate", 1)] {
-      expect seen.count(name) == count
-    }
+    seen.expect_counts([("datagrams", 3), ("readings", 2), ("no_template", 2), ("duplicate", 1)])
   })
 }
 
@@ -229,7 +225,7 @@ test "a problem's line names its own sender's port, even if ports are merged" {
     seen = Transcript()
     _ = send(south, [seven])
     _ = send(south, [strain_template, seven])
-    expect seen.readings("exporter") == [`"127.0.0.1:5002"`]
+    expect seen.exporters() == ["127.0.0.1:5002"]
     expect seen.since.was_logged("from 127.0.0.1:5002: dropped a data set")
   })
 }

@@ -4,7 +4,7 @@ import fake_net
 import json
 import net
 import server/scenarios { Checkpoint, checkpoint, send_sigterm, wait }
-import ./cases { fields_file, half_past_nine, strain_template }
+import ./driver { demo_fields, strain_template }
 import ./main
 import ./wire { message_of, set_of, template_set, vendor_field }
 
@@ -19,13 +19,13 @@ fn with_case(scenario: fn(Case)) {
   scenarios.run(
     main.main,
     settings: options.words().list(),
-    files: [("fields.csv", fields_file)],
+    files: [("fields.csv", demo_fields)],
     () => scenario(Case { since: checkpoint() }),
   )
 }
 
 fn Case.send(self, sequence: u32, set: List<u8>, seconds: u32 = 0) {
-  datagram = message_of([set], @domain, sequence, half_past_nine + seconds)
+  datagram = message_of([set], @domain, sequence, wire.export_time + 34_200 + seconds)
   fake_net.at("127.0.0.1")
   expect Udp.send(net.listen_udp("::", @port), "127.0.0.1", 8090, datagram) is :sent
   wait(10ms)

@@ -4,7 +4,7 @@ import fake_net
 import json
 import net
 import server/scenarios { checkpoint, send_sigterm, wait }
-import ./cases { fields_file }
+import ./driver { demo_fields }
 import ./main
 import ./wire { message_of, options_template_set, set_of, template_set, vendor_field }
 
@@ -116,7 +116,7 @@ test "a repeated message is a copy just if a layout of its own was replaced" (st
   scenarios.run(
     main.main,
     settings: options.words().list(),
-    files: [("fields.csv", fields_file)],
+    files: [("fields.csv", demo_fields)],
     () => play(steps),
   )
 }

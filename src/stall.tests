@@ -7,7 +7,7 @@ import sockets { Datagrams, Received }
 import system
 import tasks
 import server/scenarios { Checkpoint, checkpoint, wait }
-import ./cases { fields_file, strain_template }
+import ./driver { demo_fields, strain_template }
 import ./main
 import ./wire { message_of, set_of }
 
@@ -116,7 +116,7 @@ test "what arrives within the window is treated the same if the output stalls" (
   scenarios.run(
     stalling_main,
     settings: options.words().list(),
-    files: [("fields.csv", fields_file)],
+    files: [("fields.csv", demo_fields)],
     () => {
       without_stalls = play(steps, domain: 1)
       expect play(steps, domain: 2) == without_stalls
