@@ -1,4 +1,4 @@
-// src/repeat.tests compares the whole collector with a model of this rule.
+// src/repeated_templates_model.tests compares the whole collector with a model of this rule.
 import ./wire { iana_field, message_of, session_of, template_set, variable, vendor_field }
 
 type Bench { announcements: Announcements, now: MonotonicTime }

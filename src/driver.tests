@@ -7,15 +7,26 @@ import server/scenarios { Checkpoint, checkpoint, wait }
 import ./main
 import ./wire { export_time, message_of, set_of, template_set, vendor_field }
 
-pub const demo_fields: [u8] = embed "../demo/fields.csv"
-
-pub fn arguments(options: Str) -> List<Str> {
-  usual: List<Str> = ["--listen", "127.0.0.1:8090", "--fields", "fields.csv"]
-  usual + options.words().list()
-}
+const demo_fields: [u8] = embed "../demo/fields.csv"
 
 pub fn with_collector(options: Str = "", fields: [u8] = demo_fields, scenario: fn()) {
-  scenarios.run(main.main, settings: arguments(options), files: [("fields.csv", fields)], scenario)
+  with_program(main.main, options, fields, scenario)
+}
+
+// `program` calls main, with providers of the test's own.
+pub fn with_program(
+  program: concurrent fn() -> u8,
+  options: Str,
+  fields: [u8] = demo_fields,
+  scenario: fn(),
+) {
+  arguments = "--listen 127.0.0.1:8090 --fields fields.csv {options}"
+  scenarios.run(
+    program,
+    settings: arguments.words().list(),
+    files: [("fields.csv", fields)],
+    scenario,
+  )
 }
 
 // Two layouts for template 256, with the demo's fields.

@@ -1,15 +1,13 @@
 // Runs the real main with an output that stalls, to see that a stall changes nothing about the
 // messages that arrive within the window.
-import fake_net
-import json
 import net
 import sockets { Datagrams, Received }
 import system
 import tasks
-import server/scenarios { Checkpoint, checkpoint, wait }
-import ./driver { demo_fields, strain_template }
+import server/scenarios { wait }
+import ./driver { Logger, Transcript, strain_records, strain_template }
 import ./main
-import ./wire { message_of, set_of }
+import ./wire { message_of }
 
 with scenarios, SentTimes = Times {}
 
@@ -52,14 +50,14 @@ DatedOnArrival is Datagrams {
     receive_local
 }
 
-const staller = "127.0.0.2"
+const staller: Logger = Logger { address: "127.0.0.2" }
 
 // Takes 400 ms for each of the staller's readings.
 type SlowOutput {}
 
 SlowOutput is Stdout {
   fn write_unbuffered(self, data: [u8], more_ms: Int) -> Stdout.write_unbuffered {
-    count = data.utf8_lossy().count(staller)
+    count = data.utf8_lossy().count(staller.address)
     if count > 0 { _ = tasks.sleep(400ms * count) }
     Stdout.write_unbuffered(data, more_ms)
   }
@@ -71,13 +69,10 @@ fn stalling_main() -> u8 {
   with Stdout = SlowOutput {}, Datagrams = DatedOnArrival {} { main.main() }
 }
 
-fn send(address: Str, datagram: [u8]) {
+fn send(logger: Logger, sequence: u32, sets: [List<u8>]) {
   SentTimes.push(Clock.now())
-  fake_net.at(address)
-  expect Udp.send(net.listen_udp("::", 5000), "127.0.0.1", 8090, datagram) is :sent
+  _ = logger.post(message_of(sets, logger.domain, sequence))
 }
-
-fn records(count: Size) -> List<u8> { set_of(256, List.filled(4 * count, u8(0))) }
 
 // There are few of each, so that random steps often meet.
 type Number = u32 where it <= 5
@@ -87,15 +82,15 @@ type Step = send(Number, Count) | stall(Length)
 
 // Spreads the steps over nine tenths of the window. Returns the logger's readings and lines.
 fn play(steps: [Step], domain: u32) -> (List<Text>, List<Text>) {
-  since = checkpoint()
-  send("127.0.0.1", message_of([strain_template], domain))
+  (logger, seen) = (Logger { domain }, Transcript())
+  send(logger, 0, [strain_template])
   var stalled = 0s
   for at, step in steps {
     wait(900ms / steps.size)
     match step {
-      :send(number, count) => send("127.0.0.1", message_of([records(count)], domain, number))
+      :send(number, count) => send(logger, number, [strain_records(count)])
       :stall(length) => if domain == 2 {
-        send(staller, message_of([strain_template, records(length)], sequence: u32(100 * at)))
+        send(staller, u32(100 * at), [strain_template, strain_records(length)])
         stalled += 400ms * length
       }
     }
@@ -103,23 +98,19 @@ fn play(steps: [Step], domain: u32) -> (List<Text>, List<Text>) {
 
   // The stalls may lengthen the window by their own length, and a gap may be a second late.
   wait(stalled + 2s)
-  readings = since.output().lines().filter(line => not line.contains(staller))
-  lines = since.log_lines().filter(line => line.contains(`"exporter":"127.0.0.1:`))
-  (
-    readings.map(line => json.parse(line).at("sequence").json()),
-    lines.map(line => line.replace(`"domain":` + "{domain}", "")),
-  )
+  var sequences = List<Text>()
+  exporters = seen.exporters()
+  for at, sequence in seen.readings("sequence") {
+    if exporters[at] == logger.exporter() { sequences.push(sequence) }
+  }
+
+  lines = seen.log().filter(line => line.contains("\"exporter\":\"{logger.exporter()}\""))
+  (sequences, lines.map(line => line.replace("\"domain\":{domain}", "")))
 }
 
 test "what arrives within the window is treated the same if the output stalls" (steps: [Step; 8]) {
-  options = "--listen 127.0.0.1:8090 --fields fields.csv --reorder-window 1s"
-  scenarios.run(
-    stalling_main,
-    settings: options.words().list(),
-    files: [("fields.csv", demo_fields)],
-    () => {
-      without_stalls = play(steps, domain: 1)
-      expect play(steps, domain: 2) == without_stalls
-    },
-  )
+  driver.with_program(stalling_main, "--reorder-window 1s", () => {
+    without_stalls = play(steps, domain: 1)
+    expect play(steps, domain: 2) == without_stalls
+  })
 }

@@ -1,11 +1,8 @@
 // Compares the real main with a model of which template messages are copies. The model is written
 // from README.md, keeps every announcement for ever, and shares no code with the collector.
-import fake_net
-import json
 import net
-import server/scenarios { checkpoint, send_sigterm, wait }
-import ./driver { demo_fields }
-import ./main
+import server/scenarios { send_sigterm, wait }
+import ./driver { Logger, Transcript, with_collector }
 import ./wire { message_of, options_template_set, set_of, template_set, vendor_field }
 
 with scenarios
@@ -60,23 +57,19 @@ fn encode(part: Part) -> List<u8> {
   }
 }
 
-fn send(port: Port, datagram: [u8]) {
-  fake_net.at("127.0.0.1")
-  expect Udp.send(net.listen_udp("::", net.Port(port)), "127.0.0.1", 8090, datagram) is :sent
-  wait(10ms)
-}
+fn logger_on(port: Port) -> Logger { Logger { port: net.Port(port) } }
 
 fn decoded_field(port: Port, id: Id) -> Text {
-  since = checkpoint()
-  send(port, message_of([set_of(id, [0, 7])], sequence: u32.wrap(since.at)))
+  seen = Transcript()
+  logger_on(port).send_bytes(message_of([set_of(id, [0, 7])], sequence: u32.wrap(seen.since.at)))
   Layout.all
-    .filter(layout => since.output().contains(layout.name))
+    .filter(layout => seen.since.output().contains(layout.name))
     .map(layout => layout.name)
     .join("")
 }
 
 fn play(steps: [Step]) {
-  since = checkpoint()
+  seen = Transcript()
   var history = List<Announcement>(), messages = List<Sent>(), second = 0, duplicates = 0
   for step in steps {
     sent = match step {
@@ -91,7 +84,7 @@ fn play(steps: [Step]) {
 
     messages.push(sent)
     exported: u32 = if sent.is_exported_later { 1 } else { 0 }
-    send(sent.port, message_of(sent.parts().map(encode), exported: exported))
+    logger_on(sent.port).send_bytes(message_of(sent.parts().map(encode), exported: exported))
     if is_copy(history, sent, second) {
       duplicates += 1
     } else {
@@ -107,16 +100,9 @@ fn play(steps: [Step]) {
   }
 
   send_sigterm()
-  counts = since.log_lines().last() else panic("the totals come last")
-  expect json.parse(counts.trim_prefix("counts ")).at("duplicate").int() == duplicates
+  expect seen.count("duplicate") == duplicates
 }
 
 test "a repeated message is a copy just if a layout of its own was replaced" (steps: [Step; 14]) {
-  options = "--listen 127.0.0.1:8090 --fields fields.csv {times} {each("", "--merge-ports")}"
-  scenarios.run(
-    main.main,
-    settings: options.words().list(),
-    files: [("fields.csv", demo_fields)],
-    () => play(steps),
-  )
+  with_collector("{times} {each("", "--merge-ports")}", () => play(steps))
 }
