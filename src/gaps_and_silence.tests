@@ -1,7 +1,9 @@
-// Tests the whole collector on copies, gaps, restarts and silence. The parts run in order on one
-// collector, each in a domain of its own, so that the totals at the end add them all up.
+// Tests the whole collector on copies, gaps, restarts and silence. The first test's parts run in
+// order on one collector, each in a domain of its own, so that the totals at the end add them up.
 import server/scenarios { send_sigterm, wait }
-import ./driver { Logger, Transcript, strain_template, temperature_template, with_collector }
+import ./driver {
+  Logger, Transcript, strain_records, strain_template, temperature_template, with_collector,
+}
 import ./wire { set_of, template_set, variable, vendor_field }
 
 with scenarios
@@ -133,5 +135,18 @@ test "each stream has its own copies, gaps, restarts and silence, and the totals
       ("overrun", 1),
       ("no_template", 1),
     ])
+  })
+}
+
+// README.md lists this among its limits.
+test "a gap names a message's last numbers, whichever of its records were dropped" {
+  with_collector(() => {
+    (logger, seen) = (Logger {}, Transcript())
+    logger.announce()
+    logger.send(0, [set_of(300, concat(List.filled(5, u32(100).be_bytes()))), strain_records(2)])
+    logger.send_records(7, 1)
+    send_sigterm()
+    expect seen.values().size == 3 and seen.count("no_template") == 1
+    expect gaps_and_resets(seen, logger) == [logger.stream().gap(2, 5)]
   })
 }

@@ -137,3 +137,22 @@ test "without --merge-ports, each port is a stream" {
     expect seen.lines_in(1) == [a.stream().totals(20), b.stream().totals(5)]
   })
 }
+
+// README.md lists this among its limits.
+test "a late message from before a reboot gives a false gap" {
+  with_collector("--merge-ports", () => {
+    (a, b) = two_ports(1)
+    seen = Transcript()
+    a.announce(50_000)
+    a.send_records(50_000, 10)
+    b.announce()
+    b.send_records(0, 10)
+    a.send_records(50_010, 10)
+    b.send_records(10, 10)
+    send_sigterm()
+    stream = a.merged_stream()
+    expect seen.values().size == 40
+    expect seen.lines_in(1, without: ["stream"])
+      == [stream.reset(50_010, 0), stream.gap(20, 49_990)]
+  })
+}

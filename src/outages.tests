@@ -31,6 +31,20 @@ test "an outage of 25 hours ends with `resumed` and a gap" {
   })
 }
 
+test "a template alone brings back a stream's totals after an outage, but doesn't end its silence" {
+  with_collector(() => {
+    (logger, seen) = (Logger {}, Transcript())
+    logger.announce()
+    logger.send_records(0, 1)
+    wait(25h)
+    afterward = Transcript()
+    logger.announce(1)
+    send_sigterm()
+    expect seen.lines_in(1, without: ["stream"]) == [logger.stream().line("silent")]
+    expect afterward.lines_in(1) == [logger.stream().totals(1)]
+  })
+}
+
 test "a new stream takes the room of the one that's been unheard for longest" {
   set_time_limit(120s)
   with_collector("--reorder-window 1s", () => {
