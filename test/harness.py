@@ -1,7 +1,11 @@
-"""What the scripts share: building messages, running the built collector, and running tests."""
+"""What the scripts share: building messages, sending them, running the built collector, and reading
+what it wrote."""
 import itertools
 import json
 import os
+import pathlib
+import re
+import select
 import signal
 import socket
 import struct
@@ -12,12 +16,8 @@ import threading
 import time
 
 PORT = int(os.environ["PORT"])
-FIELDS = """enterprise,id,name,type,scale
-32473,1,gauge,string,
-32473,2,microstrain,signed32,0.01
-32473,3,temperature_c,signed16,0.1
-"""
-FIELDS_PATH = "fields.csv"
+DEMO = pathlib.Path(__file__).resolve().parent.parent / "demo"
+EXPORT_TIME = 1_799_227_800  # 2027-01-06T09:30:00Z
 numbers = itertools.count()
 
 
@@ -26,25 +26,41 @@ def set_of(set_id, body):
 
 
 def template(template_id, fields):
+    """A template record. Each field is an id in the demo's fields file, and a length."""
     specifiers = b"".join(struct.pack(">HHI", 0x8000 + id, size, 32473) for id, size in fields)
     return struct.pack(">HH", template_id, len(fields)) + specifiers
+
+
+def strain_template(width=4):
+    """A set that announces template 256 as one microstrain."""
+    return set_of(2, template(256, [(2, width)]))
+
+
+def strains(*hundredths, width=4):
+    """A data set for that template."""
+    return set_of(256, b"".join(value.to_bytes(width, "big") for value in hundredths))
 
 
 def message(*sets, domain=1, sequence=None):
     """Unless it's given one, each message has a number of its own, so that it's never a copy."""
     body = b"".join(sets)
     sequence = next(numbers) if sequence is None else sequence
-    return struct.pack(">HHIII", 10, 16 + len(body), int(time.time()), sequence, domain) + body
+    return struct.pack(">HHIII", 10, 16 + len(body), EXPORT_TIME, sequence, domain) + body
 
 
-def announcement(sequence, domain=1):
-    """The tickets' T, which announces template 256 as a 4-byte microstrain."""
-    return message(set_of(2, template(256, [(2, 4)])), domain=domain, sequence=sequence)
+def announcement(sequence=None, domain=1):
+    """A message that only announces the strain template."""
+    return message(strain_template(), domain=domain, sequence=sequence)
 
 
-def records(sequence, count, domain=1):
-    """The tickets' D(s, n)."""
-    return message(set_of(256, struct.pack(">i", 100) * count), domain=domain, sequence=sequence)
+def records(sequence=None, count=1, domain=1):
+    """A message of records that are each 1 microstrain."""
+    return message(strains(*[100] * count), domain=domain, sequence=sequence)
+
+
+def standalone(sequence=None, domain=1):
+    """A message that has both the template and one record, so it needs no other."""
+    return message(strain_template(), strains(100), domain=domain, sequence=sequence)
 
 
 def wait_until(condition, seconds=20):
@@ -54,85 +70,172 @@ def wait_until(condition, seconds=20):
         time.sleep(0.005)
 
 
-class Collector:
-    def __init__(self, host="127.0.0.1", output=subprocess.PIPE, log=subprocess.PIPE, options=()):
-        self.process = subprocess.Popen(
-            [os.environ["PROGRAM"], "--listen", f"{host}:{PORT}", "--fields", FIELDS_PATH,
-             *options],
-            stdout=output, stderr=log, text=True)
-        self.logger = socket.socket(socket.AF_INET, socket.SOCK_DGRAM)
+class Logger:
+    """Sends to the collector from a port of its own."""
+
+    def __init__(self, address="127.0.0.1"):
+        self.socket = socket.socket(socket.AF_INET, socket.SOCK_DGRAM)
+        self.socket.bind((address, 0))
+        self.exporter = f"{address}:{self.socket.getsockname()[1]}"
+
+    def send(self, *datagrams, to="127.0.0.1", per_second=None):
+        """Never waits for the collector. A rate is kept to by pausing after every ten."""
+        for sent, datagram in enumerate(datagrams, 1):
+            self.socket.sendto(datagram, (to, PORT))
+            if per_second and sent % 10 == 0:
+                time.sleep(10 / per_second)
 
     def __enter__(self):
-        assert self.process.stderr.readline().startswith("listening on")
-        self.log = []
-        self.may_read_log = threading.Event()
-        self.may_read_log.set()
-        self.log_reader = threading.Thread(target=self.read_log, daemon=True)
-        self.log_reader.start()
         return self
 
-    def read_log(self):
-        for line in self.process.stderr:
-            self.log.append(line)
-            self.may_read_log.wait()
+    def __exit__(self, *_):
+        self.socket.close()
+
+
+class Sink:
+    """Somewhere for the collector's output or its log to go, or both. `open` returns a descriptor
+    for the collector, and `contents` the bytes that it has written."""
+
+    def lines(self):
+        return self.contents().decode().splitlines()
+
+    def line_count(self):
+        return self.contents().count(b"\n")
+
+    def readings(self):
+        return [json.loads(line) for line in self.lines()]
+
+    def logged(self, word):
+        """The JSON of each log line that begins with this word."""
+        lines = self.lines()
+        return [json.loads(line[len(word):]) for line in lines if line.startswith(word + " {")]
+
+    def dropped_count(self):
+        """How many lines the log says that it dropped."""
+        notices = (re.match(r"\((\d+) lines weren't written", line) for line in self.lines())
+        return sum(int(notice[1]) for notice in notices if notice)
+
+    def wait_for_end(self):
+        pass
+
+    def close(self):
+        pass
+
+
+class File(Sink):
+    """A file that's opened as by `>>`, or with the mode "wb" as by `>`. Use one if every line of a
+    long log is needed. On a busy machine, a pipe's reader may take longer than a shutdown waits."""
+
+    def __init__(self, mode="ab"):
+        self.mode = mode
+        descriptor, name = tempfile.mkstemp(dir=".")
+        os.close(descriptor)
+        self.path = pathlib.Path(name)
+
+    def open(self):
+        with self.path.open(self.mode) as opened:
+            return os.dup(opened.fileno())
+
+    def contents(self):
+        return self.path.read_bytes()
+
+
+class Reader(Sink):
+    """Reads a pipe, or whatever else `kind` returns the two ends of, in the background. It takes
+    `rate` bytes a second, which is 0 for a pause and None for full speed."""
+
+    def __init__(self, kind=os.pipe, rate=None):
+        self.source, self.far_end = kind()
+        self.rate = rate
+        self.received = bytearray()
+        self.is_closed = False
+        self.thread = threading.Thread(target=self.read, daemon=True)
+        self.thread.start()
+
+    def open(self):
+        return self.far_end
+
+    def contents(self):
+        return self.received
+
+    def read(self):
+        while not self.is_closed:
+            is_ready = select.select([self.source], [], [], 0.01)[0]
+            rate = self.rate
+            if rate == 0:
+                time.sleep(0.01)
+            elif is_ready:
+                try:
+                    chunk = os.read(self.source, rate // 20 if rate else 1 << 16)
+                except OSError:  # That's how a terminal ends.
+                    return
+                if not chunk:
+                    return
+                self.received += chunk
+                if rate:
+                    time.sleep(len(chunk) / rate)
+
+    def wait_for_end(self):
+        self.thread.join()
+
+    def close(self):
+        if not self.is_closed:
+            self.is_closed = True
+            self.thread.join()
+            os.close(self.source)
+
+
+class Collector:
+    """Runs the built program. Unless it's given a Sink for its output, that's a pipe which is only
+    read by `read`, `feed` and `finish`."""
+
+    def __init__(self, *options, host="127.0.0.1", output=None, log=None):
+        self.output, self.log = output, log or Reader()
+        self.descriptors = {sink: sink.open() for sink in {self.output, self.log} if sink}
+        self.process = subprocess.Popen(
+            [os.environ["PROGRAM"], "--listen", f"{host}:{PORT}", "--fields", DEMO / "fields.csv",
+             *options],
+            stdout=self.descriptors.get(output, subprocess.PIPE), stderr=self.descriptors[self.log],
+            text=True)
+        for descriptor in self.descriptors.values():
+            os.close(descriptor)
+        self.logger = Logger()
+
+    def __enter__(self):
+        wait_until(self.log.line_count)
+        assert self.log.lines()[0].startswith("listening on")
+        return self
 
     def __exit__(self, *_):
         self.process.kill()
         self.process.wait()
-
-    def send(self, *sets, to="127.0.0.1", domain=1):
-        self.logger.sendto(message(*sets, domain=domain), (to, PORT))
+        for sink in self.descriptors:
+            sink.close()
 
     def read(self):
         return json.loads(self.process.stdout.readline())
 
-    def send_all(self, messages, logger=None):
-        """Sends messages of one record each, a few at a time so that none is lost."""
+    def feed(self, messages, logger=None):
+        """Sends messages of one record each, and reads back each hundred so that none is lost."""
         for at in range(0, len(messages), 100):
             batch = messages[at:at + 100]
-            for datagram in batch:
-                (logger or self.logger).sendto(datagram, ("127.0.0.1", PORT))
+            (logger or self.logger).send(*batch)
             for _ in batch:
                 assert self.process.stdout.readline()
 
     def finish(self, exit_code):
-        """Waits for the end, and returns the unread lines and the last counts."""
+        """Waits for the end, and returns the last counts. `unread` has the rest of the output."""
         pipe = self.process.stdout
-        lines = pipe.readlines() if pipe and not pipe.closed else []
-        self.finish_log()
-        assert self.process.wait() == exit_code, self.log
-        return lines, self.logged("counts")[-1]
-
-    def finish_log(self):
-        self.log_reader.join()
-
-    def logged(self, word):
-        return [json.loads(line[len(word):]) for line in self.log if line.startswith(word + " {")]
+        self.unread = pipe.readlines() if pipe and not pipe.closed else []
+        self.process.wait()
+        for sink in self.descriptors:
+            sink.wait_for_end()
+        assert self.process.returncode == exit_code, self.log.lines()[-10:]
+        return self.log.logged("counts")[-1]
 
     def stop(self):
         self.process.terminate()
         return self.finish(0)
-
-
-class CollectorWithLogFile(Collector):
-    """Runs as with `2>> collector.log`, for a test that needs every line of a long burst. On a busy
-    machine, a pipe's reader can take longer than a shutdown waits, and then lines are dropped."""
-
-    def __init__(self, options):
-        self.log_file = tempfile.NamedTemporaryFile("r", dir=".")
-        with open(self.log_file.name, "a") as appending:
-            super().__init__(log=appending, options=options)
-
-    def __enter__(self):
-        while not (first_line := self.log_file.readline()):
-            time.sleep(0.001)
-        assert first_line.startswith("listening on")
-        return self
-
-    def finish_log(self):
-        self.process.wait()
-        with self.log_file:
-            self.log = self.log_file.readlines()
 
 
 def run_tests(names):
@@ -140,8 +243,6 @@ def run_tests(names):
     signal.signal(signal.SIGALRM, lambda *_: sys.exit("timed out"))
     signal.alarm(120)
 
-    with open(FIELDS_PATH, "w") as fields_file:
-        fields_file.write(FIELDS)
     for name, test in list(names.items()):
         if name.startswith("test_"):
             began = time.monotonic()

@@ -3,16 +3,12 @@
 import json
 import os
 import pty
-import re
 import resource
 import socket
-import tempfile
 import termios
-import threading
 import time
 
-from harness import (
-    PORT, Collector, CollectorWithLogFile, announcement, records, run_tests, wait_until)
+from harness import Collector, File, Reader, announcement, records, run_tests, wait_until
 
 
 def terminal():
@@ -27,67 +23,21 @@ def local_socket():
     return [end.detach() for end in socket.socketpair()]
 
 
-class CollectorWithSlowLog(Collector):
-    """Its log is read at `rate` bytes a second, which is 0 for a pause and None for full speed."""
-
-    def __init__(self, kind, shares_output=False, window="1s"):
-        self.source, sink = kind()
-        self.rate = None
-        self.received = bytearray()
-        self.output = tempfile.TemporaryFile(dir=".")
-        super().__init__(output=sink if shares_output else self.output, log=sink,
-                         options=["--reorder-window", window])
-        os.close(sink)
-
-    def __enter__(self):
-        self.log_reader = threading.Thread(target=self.read_log, daemon=True)
-        self.log_reader.start()
-        wait_until(lambda: self.received.endswith(b"\n"))
-        return self
-
-    def read_log(self):
-        while True:
-            rate = self.rate
-            if rate == 0:
-                time.sleep(0.01)
-                continue
-            try:
-                chunk = os.read(self.source, rate // 20 if rate else 1 << 16)
-            except OSError:  # That's how a terminal ends.
-                return
-            if not chunk:
-                return
-            self.received += chunk
-            if rate:
-                time.sleep(len(chunk) / rate)
-
-    @property
-    def log(self):
-        return self.received.decode().splitlines()
-
-    def readings(self):
-        self.output.seek(0)
-        return [json.loads(line) for line in self.output]
+def collector_logging_to(kind):
+    return Collector("--reorder-window", "1s", output=File("wb"), log=Reader(kind))
 
 
-def send_steadily(collector, messages):
-    """Sends 1,000 a second, and doesn't wait for the collector."""
-    for at in range(0, len(messages), 10):
-        for datagram in messages[at:at + 10]:
-            collector.logger.sendto(datagram, ("127.0.0.1", PORT))
-        time.sleep(0.01)
-
-
-def test_the_owners_case_of_a_slow_terminal():
+def test_a_terminal_at_115200_baud_costs_no_reading_of_a_thousand_streams():
     domains = range(1, 1001)
-    with CollectorWithSlowLog(terminal) as collector:
-        collector.rate = 11_520
-        send_steadily(collector, [announcement(0, domain) for domain in domains] + [
-            records(sequence, 1, domain) for sequence in range(1, 6) for domain in domains])
-        collector.rate = None
+    messages = [announcement(0, domain) for domain in domains]
+    messages += [records(sequence, 1, domain) for sequence in range(1, 6) for domain in domains]
+    with collector_logging_to(terminal) as collector:
+        collector.log.rate = 11_520
+        collector.logger.send(*messages, per_second=1000)
+        collector.log.rate = None
         time.sleep(1)
-        counts = collector.stop()[1]
-        assert len(collector.readings()) == 5000, counts
+        counts = collector.stop()
+        assert len(collector.output.readings()) == 5000, counts
         assert (counts["lost"], counts["missing"], counts["reset"]) == (0, 1000, 0)
 
 
@@ -96,100 +46,98 @@ def restarts(count):
     return [announcement(count + 1)] + [records(sequence, 1) for sequence in range(count, 0, -1)]
 
 
-def dropped_count(collector):
-    notices = (re.match(r"\((\d+) lines? w\w+n't written", line) for line in collector.log)
-    return sum(int(notice[1]) for notice in notices if notice)
-
-
 def test_no_kind_of_slow_or_paused_log_costs_a_reading():
     for kind in terminal, pipe, local_socket:
         for rate in 0, 2000:
-            with CollectorWithSlowLog(kind) as collector:
-                collector.rate = rate
-                send_steadily(collector, restarts(1500))
-                wait_until(lambda: os.pread(collector.output.fileno(), 1 << 20, 0).count(b"\n")
-                           == 1500, seconds=3)
-                collector.rate = None
-                assert collector.stop()[1]["lost"] == 0
-                assert len(collector.logged("reset")) + dropped_count(collector) == 1500
+            with collector_logging_to(kind) as collector:
+                collector.log.rate = rate
+                collector.logger.send(*restarts(1500), per_second=1000)
+                wait_until(lambda: collector.output.line_count() == 1500, seconds=3)
+                collector.log.rate = None
+                assert collector.stop()["lost"] == 0
+                assert len(collector.log.logged("reset")) + collector.log.dropped_count() == 1500
 
 
 def test_a_terminal_that_is_stopped_by_ctrl_s_costs_no_reading():
-    with CollectorWithSlowLog(terminal) as collector:
-        assert termios.tcgetattr(collector.source)[0] & termios.IXON
-        os.write(collector.source, b"\x13")
-        send_steadily(collector, [b"malformed"] + restarts(1500))
-        os.write(collector.source, b"\x11")
-        wait_until(lambda: len(collector.log) == 1502, seconds=3)
-        assert collector.stop()[1]["readings"] == 1500
-        assert len(collector.logged("reset")) == 1500 and "malformed message" in collector.log[1]
+    with collector_logging_to(terminal) as collector:
+        assert termios.tcgetattr(collector.log.source)[0] & termios.IXON
+        os.write(collector.log.source, b"\x13")
+        collector.logger.send(b"malformed", *restarts(1500), per_second=1000)
+        os.write(collector.log.source, b"\x11")
+        wait_until(lambda: collector.log.line_count() == 1502, seconds=3)
+        assert collector.stop()["readings"] == 1500
+        assert len(collector.log.logged("reset")) == 1500
+        assert "malformed message" in collector.log.lines()[1]
 
 
 def test_a_log_on_a_full_disk_says_later_how_many_lines_it_dropped():
-    with CollectorWithLogFile(["--reorder-window", "100ms"]) as collector:
+    with Collector("--reorder-window", "100ms", log=File()) as collector:
         # A limit on the file's size stands in for a full disk. It cuts the first gap's line.
         resource.prlimit(collector.process.pid, resource.RLIMIT_FSIZE, (50, -1))
-        collector.logger.sendto(announcement(0), ("127.0.0.1", PORT))
-        collector.send_all([records(sequence, 1) for sequence in range(1, 40, 2)])
+        collector.logger.send(announcement(0))
+        collector.feed([records(sequence, 1) for sequence in range(1, 40, 2)])
         time.sleep(2)
         resource.prlimit(collector.process.pid, resource.RLIMIT_FSIZE, (-1, -1))
         collector.process.terminate()
-        collector.finish_log()
-        assert collector.process.returncode == 0 and collector.log.pop(0).startswith("gap {")
-        assert dropped_count(collector) == 20 and collector.logged("gap") == []
-        assert collector.logged("counts")[0]["missing"] == 20
+        assert collector.process.wait() == 0
+
+        # The cut line isn't JSON, so it's taken out before the others are read.
+        _, cut, rest = collector.log.contents().split(b"\n", 2)
+        collector.log.path.write_bytes(rest)
+        assert cut.startswith(b"gap {")
+        assert collector.log.dropped_count() == 20 and collector.log.logged("gap") == []
+        assert collector.log.logged("counts")[0]["missing"] == 20
 
 
 def test_a_closed_log_costs_no_reading():
     with Collector() as collector:
-        collector.may_read_log.clear()
-        collector.logger.sendto(b"malformed", ("127.0.0.1", PORT))
-        wait_until(lambda: collector.log)
-        collector.process.stderr.close()
+        collector.log.close()
         template, *data = restarts(1500)
-        collector.logger.sendto(template, ("127.0.0.1", PORT))
-        collector.send_all(data)
+        collector.logger.send(template)
+        collector.feed(data)
         collector.process.terminate()
         assert collector.process.wait(timeout=3) == 0
 
 
 def test_a_shutdown_gives_a_slow_log_the_last_counts():
-    with CollectorWithSlowLog(terminal) as collector:
-        collector.rate = 11_520
-        send_steadily(collector, restarts(1500))
+    with collector_logging_to(terminal) as collector:
+        collector.log.rate = 11_520
+        collector.logger.send(*restarts(1500), per_second=1000)
         collector.process.terminate()
         assert collector.process.wait(timeout=8) == 0
-        collector.rate = None
-        assert collector.finish(0)[1]["reset"] == 1500
-        lines = collector.logged("reset") + collector.logged("stream")
-        assert dropped_count(collector) == 1501 - len(lines) > 0
+        collector.log.rate = None
+        assert collector.finish(0)["reset"] == 1500
+        lines = collector.log.logged("reset") + collector.log.logged("stream")
+        assert collector.log.dropped_count() == 1501 - len(lines) > 0
 
 
 def test_a_shutdown_gives_up_on_a_paused_log():
-    with CollectorWithSlowLog(terminal) as collector:
-        collector.rate = 0
-        send_steadily(collector, restarts(500))
+    with collector_logging_to(terminal) as collector:
+        collector.log.rate = 0
+        collector.logger.send(*restarts(500), per_second=1000)
         collector.process.terminate()
         assert collector.process.wait(timeout=8) == 0
 
 
 def test_a_log_that_shares_a_slow_output_neither_spoils_nor_crowds_out_a_reading():
     for kind in terminal, pipe:
-        with CollectorWithSlowLog(kind, shares_output=True, window="1m") as collector:
-            collector.logger.sendto(announcement(9000), ("127.0.0.1", PORT))
+        both = Reader(kind)
+        with Collector("--reorder-window", "1m", output=both, log=both) as collector:
+            collector.logger.send(announcement(9000))
             for sent in range(1, 10_001):
-                collector.logger.sendto(records(8999 + 2 * sent, 1), ("127.0.0.1", PORT))
+                collector.logger.send(records(8999 + 2 * sent, 1))
                 if sent % 200 == 0:
-                    wait_until(lambda: collector.received.count(b"\n") > sent)
+                    wait_until(lambda: both.line_count() > sent)
 
             # It has room for these readings, but not also for the gaps that their restart logs.
-            collector.rate = 350_000
-            send_steadily(collector, [records(sequence, 1) for sequence in range(3500)])
-            collector.rate = None
+            collector.log.rate = 350_000
+            messages = [records(sequence, 1) for sequence in range(3500)]
+            collector.logger.send(*messages, per_second=1000)
+            collector.log.rate = None
             time.sleep(1)
-            assert collector.stop()[1]["lost"] == 0
-            readings = [json.loads(line) for line in collector.log if line.startswith("{")]
-            assert len(readings) == 13_500 and len(collector.logged("gap")) == 10_000
+            assert collector.stop()["lost"] == 0
+            readings = [json.loads(line) for line in both.lines() if line.startswith("{")]
+            assert len(readings) == 13_500 and len(both.logged("gap")) == 10_000
 
 
 run_tests(globals())
