@@ -1,4 +1,4 @@
-// test/run.py restarts the built collector on real files.
+// test/output.py restarts the built collector on real files.
 import exec { Exec, FakeExec }
 import system { FakeDisk, FakeStdout }
 

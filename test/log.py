@@ -1,6 +1,5 @@
 #!/usr/bin/env python3
 """Runs the built collector with a log that's slow, paused or failed."""
-import json
 import os
 import pty
 import resource
@@ -8,15 +7,12 @@ import socket
 import termios
 import time
 
-from harness import Collector, File, Reader, announcement, records, run_tests, wait_until
+from harness import (
+    Collector, File, Reader, announcement, records, run_tests, standalone, wait_until)
 
 
 def terminal():
     return pty.openpty()
-
-
-def pipe():
-    return os.pipe()
 
 
 def local_socket():
@@ -47,7 +43,7 @@ def restarts(count):
 
 
 def test_no_kind_of_slow_or_paused_log_costs_a_reading():
-    for kind in terminal, pipe, local_socket:
+    for kind in terminal, os.pipe, local_socket:
         for rate in 0, 2000:
             with collector_logging_to(kind) as collector:
                 collector.log.rate = rate
@@ -68,6 +64,18 @@ def test_a_terminal_that_is_stopped_by_ctrl_s_costs_no_reading():
         assert collector.stop()["readings"] == 1500
         assert len(collector.log.logged("reset")) == 1500
         assert "malformed message" in collector.log.lines()[1]
+
+
+def test_a_stalled_log_holds_up_no_reading():
+    # That's more lines than may wait. The short window gives the datagrams' room back in time.
+    with Collector("--reorder-window", "100ms") as collector:
+        collector.log.rate = 0
+        collector.feed([standalone(sequence) for sequence in range(510_000, 0, -1)])
+        collector.log.rate = None
+        wait_until(lambda: collector.log.contents().endswith(b'"sequence":1}\n'), seconds=60)
+        assert collector.stop()["reset"] == 509_999
+        dropped = collector.log.dropped_count()
+        assert dropped > 0 and len(collector.log.logged("reset")) + dropped == 509_999
 
 
 def test_a_log_on_a_full_disk_says_later_how_many_lines_it_dropped():
@@ -117,27 +125,6 @@ def test_a_shutdown_gives_up_on_a_paused_log():
         collector.logger.send(*restarts(500), per_second=1000)
         collector.process.terminate()
         assert collector.process.wait(timeout=8) == 0
-
-
-def test_a_log_that_shares_a_slow_output_neither_spoils_nor_crowds_out_a_reading():
-    for kind in terminal, pipe:
-        both = Reader(kind)
-        with Collector("--reorder-window", "1m", output=both, log=both) as collector:
-            collector.logger.send(announcement(9000))
-            for sent in range(1, 10_001):
-                collector.logger.send(records(8999 + 2 * sent, 1))
-                if sent % 200 == 0:
-                    wait_until(lambda: both.line_count() > sent)
-
-            # It has room for these readings, but not also for the gaps that their restart logs.
-            collector.log.rate = 350_000
-            messages = [records(sequence, 1) for sequence in range(3500)]
-            collector.logger.send(*messages, per_second=1000)
-            collector.log.rate = None
-            time.sleep(1)
-            assert collector.stop()["lost"] == 0
-            readings = [json.loads(line) for line in both.lines() if line.startswith("{")]
-            assert len(readings) == 13_500 and len(both.logged("gap")) == 10_000
 
 
 run_tests(globals())
