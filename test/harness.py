@@ -70,6 +70,12 @@ def wait_until(condition, seconds=20):
         time.sleep(0.005)
 
 
+def is_listening():
+    """Asks the system, since trying the port would take it or send the collector a datagram."""
+    tables = [path.read_text() for path in pathlib.Path("/proc/net").glob("udp*")]
+    return any(f":{PORT:04X} " in table for table in tables)
+
+
 class Logger:
     """Sends to the collector from a port of its own."""
 
@@ -187,14 +193,15 @@ class Reader(Sink):
 
 class Collector:
     """Runs the built program. Unless it's given a Sink for its output, that's a pipe which is only
-    read by `read`, `feed` and `finish`."""
+    read by `read`, `feed` and `finish`. Without `has_log`, it starts as with `2>&-`."""
 
-    def __init__(self, *options, host="127.0.0.1", output=None, log=None):
-        self.output, self.log = output, log or Reader()
+    def __init__(self, *options, host="127.0.0.1", output=None, log=None, has_log=True):
+        self.output, self.log, self.has_log = output, log or Reader(), has_log
         self.descriptors = {sink: sink.open() for sink in {self.output, self.log} if sink}
+        shell = [] if has_log else ["sh", "-c", 'exec "$0" "$@" 2>&-']
         self.process = subprocess.Popen(
-            [os.environ["PROGRAM"], "--listen", f"{host}:{PORT}", "--fields", DEMO / "fields.csv",
-             *options],
+            [*shell, os.environ["PROGRAM"], "--listen", f"{host}:{PORT}",
+             "--fields", DEMO / "fields.csv", *options],
             stdout=self.descriptors.get(output, subprocess.PIPE), stderr=self.descriptors[self.log],
             text=True)
         for descriptor in self.descriptors.values():
@@ -202,8 +209,11 @@ class Collector:
         self.logger = Logger()
 
     def __enter__(self):
-        wait_until(self.log.line_count)
-        assert self.log.lines()[0].startswith("listening on")
+        if self.has_log:
+            wait_until(self.log.line_count)
+            assert self.log.lines()[0].startswith("listening on")
+        else:
+            wait_until(is_listening)
         return self
 
     def __exit__(self, *_):

@@ -3,7 +3,9 @@
 datagram arrived."""
 import time
 
-from harness import Collector, Logger, Reader, announcement, records, run_tests, wait_until
+from harness import (
+    Collector, Logger, Reader, announcement, message, records, run_tests, set_of, template,
+    wait_until)
 
 
 def stalled_collector():
@@ -60,6 +62,21 @@ def test_a_late_message_behind_a_stall_still_fills_its_hole():
         assert found(collector, "gap", "first", "count") == [(30, 10)]
         assert collector.stop()["duplicate"] == 0 and len(values(collector)) == 40
         assert len(found(collector, "gap")) == 1 and found(collector, "reset") == []
+
+
+def test_a_repeated_template_behind_a_stall_still_undoes_no_replacement():
+    replacement = message(set_of(2, template(256, [(3, 2)])), sequence=1)
+    temperatures = message(set_of(256, bytes([0, 215, 0, 216])), sequence=1)
+    with stalled_collector() as collector:
+        collector.logger.send(announcement(0), records(0, 1), replacement)
+        fill_pipe()
+        collector.logger.send(announcement(0), temperatures)
+        catch_up(collector, after=3)
+        wait_for_readings(collector, 3)
+        assert collector.stop()["duplicate"] == 1
+        assert values(collector) == [
+            {"microstrain": 1}, {"temperature_c": 21.5}, {"temperature_c": 21.6}]
+        assert found(collector, "gap") == found(collector, "reset") == []
 
 
 def test_the_window_still_passes_after_a_stall():
