@@ -11,9 +11,7 @@ import ./udp { Session }
 // Each datagram takes one place, and so does each template that any of them announced.
 const usual_limit: Limit = Limit { total: 400_000, per_address: 100_000 }
 
-spec fn is_within_limits(limit: Limit) -> Bool {
-  limit.total <= 400_000 and limit.per_address <= 100_000
-}
+spec fn is_within_limits(limit: Limit) -> Bool { limit.is_at_most(400_000, 100_000) }
 
 // A datagram's bytes and its own session, even if ports are merged.
 pub data Sent { session: Session, digest: [u8; 32] }

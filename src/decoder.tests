@@ -1,4 +1,4 @@
-import ./store { Quota }
+import ./room { Limit }
 import ./wire {
   message_of, options_template_set, session_of, set_of, template_set, variable, vendor_field,
 }
@@ -115,7 +115,8 @@ test "a replacement gets through after data that overruns with the old template"
 }
 
 test "a template with no room is counted, and only decodes its own message" {
-  var bench = Bench { store: Store.new(10m, Quota { total: 0 }), now: Clock.monotonic() }
+  no_room = Limit { total: 0, per_address: 16 << 20 }
+  var bench = Bench { store: Store.new(10m, no_room), now: Clock.monotonic() }
   expect bench.send([template_for(1), seven]) == ["1=[7]", "over_quota"]
   expect bench.send([seven]) == ["no_template"]
 }

@@ -1,6 +1,7 @@
 // Keeps each session's and domain's templates until they're replaced or they expire.
 import addr { Addr }
 import ./message { TemplateId }
+import ./room { Limit, Room }
 import ./template { Template }
 import ./udp { Session }
 
@@ -13,28 +14,21 @@ pub data Scope { session: Session, domain: u32 }
 pub data TemplateKey { scope: Scope, id: TemplateId }
 pub data Entry { template: Frozen<Template>, announced_at: MonotonicTime }
 
-// Roughly how many bytes of memory templates may take. Anyone who can reach the port can announce
-// them, so one sending address only gets a share.
-pub data Quota { total: Size = 256 << 20, per_address: Size = 16 << 20 }
+// Roughly how many bytes of memory templates may take.
+const usual_limit: Limit = Limit { total: 256 << 20, per_address: 16 << 20 }
 
-// These are NOTES.md's limits, which hold whatever quota a store is given.
-spec fn is_within_limits(quota: Quota) -> Bool {
-  quota.total <= 268_435_456 and quota.per_address <= 16_777_216
-}
+// These are README.md's limits, which hold whatever limit a store is given.
+spec fn is_within_limits(limit: Limit) -> Bool { limit.is_at_most(268_435_456, 16_777_216) }
 
 pub type Store {
   pub readonly lifetime: Duration,
-  pub readonly quota: Quota,
   pub readonly entries: Map<TemplateKey, Entry> = Map(),
-  used: Int = 0,
-  used_by: Map<Addr, Int> = Map(),
+  room: Room,
 }
-  // The templates that are kept never exceed the quota, in all or for one address.
-  claim is_within_limits(@quota)
-  claim @used == @entries.values().sum(entry => entry.cost())
-  claim @used <= @quota.total
-  claim every address: Addr { (@used_by.get(address) else 0) == cost_of(@entries, address) }
-  claim every _, share in @used_by { 0 < share <= @quota.per_address }
+  // Each template that's kept is charged to the address that sent it.
+  claim is_within_limits(@room.limit)
+  claim @room.used == @entries.values().sum(entry => entry.cost())
+  claim every address: Addr { @room.used_by(address) == cost_of(@entries, address) }
 
 spec fn cost_of(entries: Map<TemplateKey, Entry>, address: Addr) -> Int {
   entries.entry_list().sum(kept => {
@@ -42,11 +36,11 @@ spec fn cost_of(entries: Map<TemplateKey, Entry>, address: Addr) -> Int {
   })
 }
 
-pub fn Store.new(lifetime: Duration, quota: Quota = Quota {}) -> Store {
-  proved require is_within_limits(quota)
+pub fn Store.new(lifetime: Duration, limit: Limit = usual_limit) -> Store {
+  proved require is_within_limits(limit)
   claim result.lifetime == lifetime and result.entries.is_empty()
 
-  Store { lifetime, quota }
+  Store { lifetime, room: Room.new(limit) }
 }
 
 fn TemplateKey.sender(self) -> Addr { @scope.session.exporter.address }
@@ -83,9 +77,7 @@ pub fn Store.put(
 ) -> Bool {
   // It's only refused if it wouldn't fit beside the others.
   spec cost = Entry { template: old template, announced_at: now }.cost()
-  claim result
-    or @used + cost > @quota.total
-    or cost_of(@entries, key.sender()) + cost > @quota.per_address
+  claim result or @room.is_full_for(key.sender(), cost)
 
   // However full the store is, a refresh is never refused.
   claim if (old @entries).get(key) is some(kept) and kept.template == template { result }
@@ -98,12 +90,8 @@ pub fn Store.put(
 
   @remove(key)
   entry = Entry { template, announced_at: now }
-  total = @used + entry.cost()
-  share = (@used_by.get(key.sender()) else 0) + entry.cost()
-  if total > @quota.total or share > @quota.per_address { return false }
+  if not @room.reserve(key.sender(), entry.cost()) { return false }
 
-  @used = total
-  @used_by[key.sender()] = share
   @entries[key] = entry
   true
 }
@@ -117,9 +105,7 @@ pub fn Store.remove(edit self, key: TemplateKey) {
   claim @lifetime == old @lifetime
 
   entry = @entries.swap_remove(key) else return
-  @used -= entry.cost()
-  share = @used_by[key.sender()] - entry.cost()
-  if share == 0 { @used_by.swap_remove(key.sender()) } else { @used_by[key.sender()] = share }
+  @room.release(key.sender(), entry.cost())
 }
 
 // Frees the room that expired templates take.

@@ -46,11 +46,11 @@ test "only expired templates are cleared away" {
 }
 
 // One address has room for two templates of one field, and all of them for three.
-const small_quota: Quota = Quota { total: 3 * 544, per_address: 2 * 544 }
+const small_limit: Limit = Limit { total: 3 * 544, per_address: 2 * 544 }
 
 test "an address that fills its share can still refresh, and leaves room for others" {
   now = Clock.monotonic()
-  var store = Store.new(10m, small_quota)
+  var store = Store.new(10m, small_limit)
   expect store.put(key_of("10.0.0.7:1"), template_with(1), now)
   expect store.put(key_of("10.0.0.7:2"), template_with(1), now)
   expect not store.put(key_of("10.0.0.7:3"), template_with(1), now)
@@ -60,12 +60,12 @@ test "an address that fills its share can still refresh, and leaves room for oth
 
   store.remove_expired(now + 10m)
   expect store.put(key_of("10.0.0.7:3"), template_with(1), now + 10m)
-  expect store.used_by.size == 1
+  expect store.room.shares.size == 1
 }
 
 test "a replacement that doesn't fit still ends the old template" {
   now = Clock.monotonic()
-  var store = Store.new(10m, small_quota)
+  var store = Store.new(10m, small_limit)
   expect store.put(key_of(), template_with(1), now)
   expect not store.put(key_of(), template_with(100), now)
   expect store.live_template(key_of(), now) is none

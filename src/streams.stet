@@ -19,10 +19,7 @@ pub data Limits {
 }
 
 spec fn is_within_limits(streams: Limit, datagrams: Limit) -> Bool {
-  streams.total <= 20_000
-    and streams.per_address <= 5_000
-    and datagrams.total <= 400_000
-    and datagrams.per_address <= 100_000
+  streams.is_at_most(20_000, 5_000) and datagrams.is_at_most(400_000, 100_000)
 }
 
 type Stream {
@@ -122,7 +119,7 @@ pub fn Streams.follow(
     other == own
       or @entries.get(other) == (old @entries).get(other)
       or (not (old @entries).has(own)
-        and (old @room).is_full_for(datagram.origin.address)
+        and (old @room).is_full_for(datagram.origin.address, 1)
         and not @entries.has(other)
         and (old self).may_forget(other, arrived_at))
   }
@@ -142,8 +139,8 @@ pub fn Streams.follow(
   // It's only untracked if the room is full, in all or for its address.
   spec sender = datagram.origin.address
   claim result.is_tracked
-    or (not @entries.has(own) and @room.is_full_for(sender))
-    or (readings > 0 and @copies.room.is_full_for(sender))
+    or (not @entries.has(own) and @room.is_full_for(sender, 1))
+    or (readings > 0 and @copies.room.is_full_for(sender, 1))
 
   id = StreamId { origin: datagram.origin, domain: header.domain }
   if not @entries.has(id) {
