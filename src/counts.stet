@@ -5,8 +5,7 @@ import ./problem { Problem }
 
 pub type Counts {
   datagrams: Int = 0,
-  readings: Int = 0,
-  found: Totals = Totals {},
+  streams: Totals = Totals {},  // the sums over all streams, even the untracked and the forgotten
   problems: Map<Problem, Int> = Map(),
   seen_since_report: Set<Problem> = Set(),
 }
@@ -24,11 +23,12 @@ pub spec fn Counts.has_added(self, before: Counts, added: [Problem]) -> Bool {
 
 pub fn Counts.add_datagram(edit self) { @datagrams += 1 }
 
-pub fn Counts.add_readings(edit self, count: Size) { @readings += count }
+// Unlike a stream's own total, this doesn't stop at the largest Int, which is centuries away.
+pub fn Counts.add_readings(edit self, count: Size) { @streams.readings += count }
 
-pub fn Counts.add_duplicate(edit self) { @found.add_duplicate() }
+pub fn Counts.add_duplicate(edit self) { @streams.add_duplicate() }
 
-pub fn Counts.add_event(edit self, kind: Kind) { @found.add(kind) }
+pub fn Counts.add_event(edit self, kind: Kind) { @streams.add(kind) }
 
 // Returns true for the first problem of its kind since the last report. Only that one is logged, so
 // a faulty logger can't flood the log.
@@ -45,12 +45,12 @@ pub fn Counts.report(edit self, lost: Int?) -> Text {
 
   @seen_since_report.clear()
   var totals =
-    json.object().put("datagrams", @datagrams).put("lost", lost).put("readings", @readings)
+    json.object().put("datagrams", @datagrams).put("lost", lost).put("readings", @streams.readings)
   for problem in Problem.all { totals = totals.put(problem.name, @total(problem)) }
 
   totals
-    .put("duplicate", @found.duplicate)
-    .put("missing", @found.missing)
-    .put("reset", @found.reset)
+    .put("duplicate", @streams.duplicate)
+    .put("missing", @streams.missing)
+    .put("reset", @streams.reset)
     .finish()
 }
