@@ -1,20 +1,18 @@
-// Remembers the datagrams that announced templates within the window, so that a repeat of one can't
-// undo a replacement. The store can't tell, as it drops a template that expires or has no room.
+// Remembers the datagrams that announced templates within the window, and which of their layouts
+// have been replaced, for src/copies.stet. The store can't tell, as it drops a template that
+// expires or has no room.
 import addr { Addr }
 import sha256
+import ./incoming { Fingerprint }
 import ./message { Layouts }
 import ./room { Limit, Room }
 import ./store { Scope, TemplateKey }
 import ./template { Template }
-import ./udp { Session }
 
 // Each datagram takes one place, and so does each template that any of them announced.
 const usual_limit: Limit = Limit { total: 400_000, per_address: 100_000 }
 
 spec fn is_within_limits(limit: Limit) -> Bool { limit.is_at_most(400_000, 100_000) }
-
-// A datagram's bytes and its own session, even if ports are merged.
-pub data Sent { session: Session, digest: [u8; 32] }
 
 // Datagrams are numbered in the order that they announce, since two may do so at the same time.
 pub data Announcement { turn: Int, announced_at: MonotonicTime }
@@ -26,53 +24,40 @@ data Layout {
 }
 
 pub type Announcements {
-  pub readonly window: Duration,
-  pub readonly datagrams: Map<Sent, Announcement> = Map(),
+  pub readonly datagrams: Map<Fingerprint, Announcement> = Map(),
   layouts: Map<TemplateKey, Layout> = Map(),
   turn: Int = 0,
-  room: Room,
+  pub readonly room: Room,
 }
   // All that's remembered is charged to the address that sent it.
   claim is_within_limits(@room.limit)
   claim @room.used == @datagrams.size + @layouts.size
   claim every address: Addr {
     @room.used_by(address)
-      == @datagrams.entry_list().count(kept => kept.key.session.exporter.address == address)
+      == @datagrams.entry_list().count(kept => kept.key.origin.address == address)
         + @layouts.entry_list().count(kept => kept.key.scope.session.exporter.address == address)
   }
 
-pub fn Announcements.new(window: Duration, limit: Limit = usual_limit) -> Announcements {
+pub fn Announcements.new(limit: Limit = usual_limit) -> Announcements {
   proved require is_within_limits(limit)
 
-  Announcements { window, room: Room.new(limit) }
+  Announcements { room: Room.new(limit) }
 }
 
-// Returns the datagram's domain if it's a copy, because a layout that it announced within the
-// window has since been replaced.
-pub fn Announcements.domain_of_copy(
+// Whether any of the templates that a datagram announced has had a different layout since.
+pub fn Announcements.has_replaced(
   self,
-  sent: Sent,
-  datagram: [u8],
-  arrived_at: MonotonicTime,
-) -> u32? {
-  claim result is none
-    or (@datagrams.get(sent) is some(kept) and arrived_at - kept.announced_at < @window)
-
-  original = try @datagrams.get(sent)
-  if arrived_at - original.announced_at >= @window { return none }
-
-  // Its ids are read again, so that the largest datagram takes no more room than the smallest. Only
-  // well-formed ones are remembered.
-  parsed = message.parse(datagram) catch _ { return none }
-  scope = Scope { session: sent.session, domain: parsed.header.domain }
-  is_replaced = parsed.layouts().any(
+  scope: Scope,
+  announced: Layouts,
+  since: Announcement,
+) -> Bool {
+  announced.any(
     (id, _) => @layouts.get(TemplateKey { scope, id }) is some(layout)
-      and layout.replaced_in > original.turn
+      and layout.replaced_in > since.turn
   )
-  if is_replaced { scope.domain } else { none }
 }
 
-// Takes in the layouts of a message that isn't a copy, in case they replace any.
+// Takes in the layouts of a message, in case they replace any, and doesn't remember it.
 pub fn Announcements.note_replacements(edit self, scope: Scope, announced: Layouts) {
   claim identical(@datagrams, old @datagrams)
 
@@ -87,32 +72,33 @@ pub fn Announcements.note_replacements(edit self, scope: Scope, announced: Layou
   }
 }
 
-// Remembers the message whose replacements were just noted. Returns false if there's no room.
+// Takes in the layouts of a message, and remembers it. Returns false if there's no room for that,
+// but its replacements still count.
 pub fn Announcements.remember(
   edit self,
-  sent: Sent,
-  domain: u32,
+  datagram: Fingerprint,
+  scope: Scope,
   announced: Layouts,
   now: MonotonicTime,
 ) -> Bool {
   // Only a datagram that announced a template is remembered, so no other can be a copy.
-  claim every other: Sent {
-    (other == sent and not announced.is_empty())
+  claim every other: Fingerprint {
+    (other == datagram and not announced.is_empty())
       or @datagrams.get(other) == (old @datagrams).get(other)
   }
 
   if announced.is_empty() { return true }
 
-  sender = sent.session.exporter.address
-  if not @datagrams.has(sent) and not @room.reserve(sender) { return false }
-  @datagrams[sent] = Announcement { turn: @turn, announced_at: now }
+  @note_replacements(scope, announced)
+  if not @datagrams.has(datagram) and not @room.reserve(datagram.sender()) { return false }
+  @datagrams[datagram] = Announcement { turn: @turn, announced_at: now }
 
   var has_room = true
   for id, template in announced {
-    key = TemplateKey { scope: Scope { session: sent.session, domain }, id }
+    key = TemplateKey { scope, id }
     if edit @layouts.get(key) is some(layout) {
       layout.announced_at = now
-    } else if @room.reserve(sender) {
+    } else if @room.reserve(key.sender()) {
       @layouts[key] = Layout { digest: digest_of(template), announced_at: now }
     } else {
       has_room = false
@@ -123,25 +109,25 @@ pub fn Announcements.remember(
 }
 
 // Frees the room of the datagrams whose copies would all have been read by now.
-pub fn Announcements.remove_expired(edit self, read_up_to: MonotonicTime) {
-  datagrams = @datagrams.filter_map((sent, kept) => if read_up_to - kept.announced_at >= @window {
+pub fn Announcements.remove_expired(edit self, window: Duration, read_up_to: MonotonicTime) {
+  datagrams = @datagrams.filter_map((sent, kept) => if read_up_to - kept.announced_at >= window {
     sent
   } else {
     none
   })
 
   for sent in datagrams {
-    if @datagrams.swap_remove(sent) is not none { @room.release(sent.session.exporter.address) }
+    if @datagrams.swap_remove(sent) is not none { @room.release(sent.sender()) }
   }
 
-  layouts = @layouts.filter_map((key, kept) => if read_up_to - kept.announced_at >= @window {
+  layouts = @layouts.filter_map((key, kept) => if read_up_to - kept.announced_at >= window {
     key
   } else {
     none
   })
 
   for key in layouts {
-    if @layouts.swap_remove(key) is not none { @room.release(key.scope.session.exporter.address) }
+    if @layouts.swap_remove(key) is not none { @room.release(key.sender()) }
   }
 }
 

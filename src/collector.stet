@@ -1,25 +1,22 @@
 // What the collector does with each datagram, and what it logs and counts about them.
 import io
-import ./announcements { Announcements, Sent }
-import ./copies { Fingerprint }
 import ./counts { Counts }
 import ./decoder
 import ./dictionary { Dictionary }
 import ./event { Event }
+import ./incoming { Incoming }
 import ./logbook { Logbook }
-import ./origin { Origin, StreamId }
 import ./problem { Problem }
 import ./readings
-import ./store { Scope, Store }
-import ./streams { Streams }
+import ./store { Store }
+import ./tracker { Tracker }
 import ./udp
 
 pub type Collector {
   fields: Dictionary,
   merge_ports: Bool,
   templates: Store,
-  announcements: Announcements,
-  streams: Streams,
+  tracker: Tracker,
   pub logbook: Logbook,
   counts: Counts = Counts.new(),
 }
@@ -28,11 +25,10 @@ pub fn Collector.new(
   take fields: Dictionary,
   merge_ports: Bool,
   take templates: Store,
-  take announcements: Announcements,
-  take streams: Streams,
+  take tracker: Tracker,
   take logbook: Logbook,
 ) -> Collector {
-  Collector { fields, merge_ports, templates, announcements, streams, logbook }
+  Collector { fields, merge_ports, templates, tracker, logbook }
 }
 
 pub fn Collector.handle(
@@ -45,17 +41,14 @@ pub fn Collector.handle(
   claim @merge_ports == old @merge_ports
 
   // A copy prints nothing, announces no template and counts as no problem.
-  claim Collector.take_copy.calls.size == 1
-  claim before Collector.take_copy(collector, sender, fingerprint, bytes, arrival) {
-    identical(collector.streams, old @streams)
-      and identical(collector.announcements, old @announcements)
-      and sender == session
-      and fingerprint == Fingerprint.of(Origin.of(session, old @merge_ports), datagram)
-      and bytes == datagram
-      and arrival == arrived_at
+  claim Tracker.take_copy.calls.size == 1
+  claim before Tracker.take_copy(tracker, asked, now) {
+    identical(tracker, old @tracker)
+      and asked.is_of(session, old @merge_ports, datagram, arrived_at)
+      and last Clock.monotonic returned now
   }
 
-  claim if Collector.take_copy returned true {
+  claim if Tracker.take_copy returned true {
     io.printed() == ""
       and identical(@templates, old @templates)
       and @counts.has_added(old @counts, [])
@@ -63,7 +56,7 @@ pub fn Collector.handle(
 
   // Any other datagram is decoded once, with the collector's templates, at the time that it's
   // handled.
-  claim decoder.decode.calls.size == if Collector.take_copy returned true { 0 } else { 1 }
+  claim decoder.decode.calls.size == if Tracker.take_copy returned true { 0 } else { 1 }
   claim before decoder.decode(templates, sender, bytes, now) {
     identical(templates, old @templates)
       and sender == session
@@ -84,12 +77,11 @@ pub fn Collector.handle(
         old @counts,
         decoded.problems
           + written.problems
-          + if (any Streams.follow returned followed { not followed.is_tracked })
-              or Announcements.remember returned false {
-                [:untracked]
-              } else {
-                []
-              },
+          + if (any Tracker.follow returned followed { not followed.is_tracked }) {
+            [:untracked]
+          } else {
+            []
+          },
       )
     }
   }
@@ -105,11 +97,12 @@ pub fn Collector.handle(
   claim fails == io.write_stdout failed _
 
   // It's then followed once, as covering just the readings that were printed.
-  claim Streams.follow.calls.size == if succeeds and readings.of called { 1 } else { 0 }
-  claim before Streams.follow(_, fingerprint, header, count, arrival, now) {
-    fingerprint == Fingerprint.of(Origin.of(session, old @merge_ports), datagram)
-      and arrival == arrived_at
-      and (last decoder.decode returned decoded and header == decoded.header)
+  claim Tracker.follow.calls.size == if succeeds and readings.of called { 1 } else { 0 }
+  claim before Tracker.follow(_, followed, header, announced, count, now) {
+    followed.is_of(session, old @merge_ports, datagram, arrived_at)
+      and (last decoder.decode returned decoded
+        and header == decoded.header
+        and identical(announced, decoded.layouts))
       and (last readings.of returned written
         and count == written.count
         and io.printed() == written.lines)
@@ -117,8 +110,8 @@ pub fn Collector.handle(
   }
 
   @counts.add_datagram()
-  fingerprint = Fingerprint.of(Origin.of(session, @merge_ports), datagram)
-  if @take_copy(session, fingerprint, datagram, arrived_at) {
+  incoming = Incoming.of(session, @merge_ports, datagram, arrived_at)
+  if @tracker.take_copy(incoming, Clock.monotonic()) {
     @counts.add_duplicate()
     return
   }
@@ -142,50 +135,9 @@ pub fn Collector.handle(
   }
 
   followed =
-    @streams.follow(fingerprint, decoded.header, written.count, arrived_at, Clock.monotonic())
+    @tracker.follow(incoming, decoded.header, decoded.layouts, written.count, Clock.monotonic())
   @log(followed.events)
-
-  // One that's remembered for its readings is a copy whatever becomes of its layouts.
-  domain = decoded.header.domain
-  @announcements.note_replacements(Scope { session, domain }, decoded.layouts)
-  sent = Sent { session, digest: fingerprint.digest }
-  has_room = (written.count > 0 and followed.is_tracked)
-    or @announcements.remember(sent, domain, decoded.layouts, Clock.monotonic())
-  if not followed.is_tracked or not has_room { @note(session, :untracked) }
-}
-
-// Returns whether the datagram is a copy of either kind, and adds it to its stream's totals if so.
-fn Collector.take_copy(
-  edit self,
-  session: udp.Session,
-  fingerprint: Fingerprint,
-  datagram: [u8],
-  arrived_at: MonotonicTime,
-) -> Bool {
-  claim identical(self, Collector { ..old self, streams: @streams })
-  claim before Streams.take_copy(streams, asked, arrival, now) {
-    identical(streams, old @streams)
-      and asked == fingerprint
-      and arrival == arrived_at
-      and last Clock.monotonic returned now
-  }
-
-  claim Streams.take_copy.calls.size == 1
-  claim result
-    == (Streams.take_copy returned true
-      or @announcements.domain_of_copy(
-        Sent { session, digest: fingerprint.digest },
-        datagram,
-        arrived_at,
-      ) is not none)
-
-  now = Clock.monotonic()
-  if @streams.take_copy(fingerprint, arrived_at, now) { return true }
-
-  sent = Sent { session, digest: fingerprint.digest }
-  domain = @announcements.domain_of_copy(sent, datagram, arrived_at) else return false
-  @streams.add_duplicate(StreamId { origin: fingerprint.origin, domain }, now)
-  true
+  if not followed.is_tracked { @note(session, :untracked) }
 }
 
 fn Collector.note_all(edit self, session: udp.Session, problems: [Problem]) {
@@ -209,8 +161,7 @@ fn Collector.log(edit self, events: [Event]) {
 
 // Logs the gaps and silences that have come due, and frees the room of what's past the window.
 pub fn Collector.sweep(edit self, read_up_to: MonotonicTime, now: MonotonicTime) {
-  @log(@streams.sweep(read_up_to, now))
-  @announcements.remove_expired(read_up_to)
+  @log(@tracker.sweep(read_up_to, now))
 }
 
 pub fn Collector.remove_expired_templates(edit self, now: MonotonicTime) {
@@ -219,12 +170,12 @@ pub fn Collector.remove_expired_templates(edit self, now: MonotonicTime) {
 
 // Logs the totals. `lost` is how many datagrams the system dropped, if it says.
 pub fn Collector.report(edit self, lost: Int?) {
-  @log(@streams.totals(Clock.monotonic()))
+  @log(@tracker.totals(Clock.monotonic()))
   @logbook.add(:counts(@counts.report(lost)))
 }
 
 pub fn Collector.finish(edit self, lost: Int?) {
-  @log(@streams.close_holes())
+  @log(@tracker.close_holes())
   @report(lost)
   @logbook.finish()
 }

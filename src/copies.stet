@@ -1,74 +1,99 @@
-// Remembers the datagrams that wrote readings within the window, so as to know their copies.
-import addr { Addr }
-import sha256
-import ./origin { Origin }
-import ./room { Limit, Room }
-
-// A digest stands for a datagram's bytes, so that the largest takes no more room than the smallest.
-// It has to be one that nobody can make collide, or a reading could be withheld as a copy.
-pub data Fingerprint { origin: Origin, digest: [u8; 32] }
-
-pub fn Fingerprint.of(origin: Origin, datagram: [u8]) -> Fingerprint {
-  claim result.origin == origin and result.digest == sha256.sha256(datagram)
-
-  Fingerprint { origin, digest: sha256.sha256(datagram) }
-}
-
-pub fn Fingerprint.sender(self) -> Addr { @origin.address }
-
-pub data Original { domain: u32, written_at: MonotonicTime }
+// Says which datagrams are copies. There are two kinds, and one window for both:
+// - The same bytes from its stream wrote readings. `originals` remembers those.
+// - The same bytes from its own session announced a layout that has since been replaced.
+//   `announcements` remembers those.
+import ./announcements { Announcements }
+import ./incoming { Fingerprint, Incoming }
+import ./message { Layouts }
+import ./originals { Original, Originals }
+import ./store { Scope }
 
 pub type Copies {
   pub readonly window: Duration,
-  pub readonly originals: Map<Fingerprint, Original> = Map(),
-  oldest_first: Deque<(Fingerprint, MonotonicTime)> = Deque(),
-  pub readonly room: Room,
+  pub readonly originals: Originals,
+  pub readonly announcements: Announcements,
 }
-  // All that's remembered is charged to the address that sent it.
-  claim every datagram, original in @originals {
-    @oldest_first.has((datagram, original.written_at))
+
+pub fn Copies.new(
+  window: Duration,
+  take originals: Originals = Originals.new(),
+  take announcements: Announcements = Announcements.new(),
+) -> Copies {
+  Copies { window, originals, announcements }
+}
+
+// Returns the datagram's domain if it's a copy. Each kind tests its original's age itself, so the
+// answer doesn't depend on when `remove_expired` runs.
+pub fn Copies.domain_of_copy(self, datagram: Incoming) -> u32? {
+  claim @allows_answer(datagram, is_copy: result is not none)
+
+  @repeats_readings(datagram) else @repeats_replaced_layout(datagram)
+}
+
+fn Copies.repeats_readings(self, datagram: Incoming) -> u32? {
+  original = try @originals.entries.get(datagram.in_stream())
+  if datagram.arrived_at - original.written_at < @window { original.domain } else { none }
+}
+
+fn Copies.repeats_replaced_layout(self, datagram: Incoming) -> u32? {
+  original = try @announcements.datagrams.get(datagram.in_session())
+  if datagram.arrived_at - original.announced_at >= @window { return none }
+
+  // Its ids are read again, so that the largest datagram takes no more room than the smallest. Only
+  // well-formed ones are remembered.
+  parsed = message.parse(datagram.bytes) catch _ { return none }
+  scope = Scope { session: datagram.session, domain: parsed.header.domain }
+  if @announcements.has_replaced(scope, parsed.layouts(), original) { scope.domain } else { none }
+}
+
+// Takes in a well-formed message that isn't a copy. Returns false if it lacked any room that it
+// needed, so that its own copies may not be noticed.
+pub fn Copies.remember(
+  edit self,
+  datagram: Incoming,
+  domain: u32,
+  announced: Layouts,
+  has_readings: Bool,
+  now: MonotonicTime,
+) -> Bool {
+  claim @window == old @window
+
+  // Only a datagram that announced a template is remembered for that, and in its own session.
+  claim every other: Fingerprint {
+    (other == datagram.in_session() and not announced.is_empty())
+      or @announcements.datagrams.get(other) == (old @announcements).datagrams.get(other)
   }
-  claim @room.used == @oldest_first.size
-  claim every address: Addr {
-    @room.used_by(address) == @oldest_first.count(kept => kept.0.origin.address == address)
+
+  // It's only refused if one of the two rooms refuses it, and that's never hidden.
+  claim if result { Announcements.remember never returned false }
+  claim result
+    or (has_readings and @originals.room.is_full_for(datagram.origin.address, 1))
+    or Announcements.remember returned false
+
+  // One that's remembered for its readings is a copy whatever becomes of its layouts.
+  scope = Scope { session: datagram.session, domain }
+  original = Original { domain, written_at: now }
+  if has_readings and @originals.remember(datagram.in_stream(), original) {
+    @announcements.note_replacements(scope, announced)
+    return true
   }
 
-pub fn Copies.new(window: Duration, limit: Limit) -> Copies {
-  Copies { window, room: Room.new(limit) }
-}
-
-// Returns none unless the datagram is a copy. This tests the original's age itself, so the answer
-// doesn't depend on when `remove_expired` runs.
-pub fn Copies.original_of(self, datagram: Fingerprint, arrived_at: MonotonicTime) -> Original? {
-  claim (result is not none)
-    == (@originals.get(datagram) is some(kept) and arrived_at - kept.written_at < @window)
-
-  original = try @originals.get(datagram)
-  if arrived_at - original.written_at < @window { original } else { none }
-}
-
-// Returns false if there's no room for it.
-pub fn Copies.remember(edit self, datagram: Fingerprint, original: Original) -> Bool {
-  if not @room.reserve(datagram.sender()) { return false }
-
-  @originals[datagram] = original
-  @oldest_first.push_back((datagram, original.written_at))
-  true
+  has_room = @announcements.remember(datagram.in_session(), scope, announced, now)
+  has_room and not has_readings
 }
 
 // Frees the room of the datagrams whose copies would all have been read by now.
 pub fn Copies.remove_expired(edit self, read_up_to: MonotonicTime) {
-  // Nothing is forgotten within its window, and nothing is added.
-  claim every datagram: Fingerprint {
-    @originals.get(datagram) == (old @originals).get(datagram)
-      or (not @originals.has(datagram) and (old self).original_of(datagram, read_up_to) is none)
-  }
+  @originals.remove_expired(@window, read_up_to)
+  @announcements.remove_expired(@window, read_up_to)
+}
 
-  while @oldest_first.first() is some((datagram, written_at))
-      and read_up_to - written_at >= @window {
-    // The same bytes may have been written again since.
-    if @original_of(datagram, read_up_to) is none { @originals.swap_remove(datagram) }
-    @room.release(datagram.sender())
-    @oldest_first.pop_front()
-  }
+// README.md's rule, for the claims. The first kind is always a copy, and any other copy announced
+// templates. Whether one of those was replaced is only tested.
+pub spec fn Copies.allows_answer(self, datagram: Incoming, is_copy: Bool) -> Bool {
+  wrote_readings = @originals.entries.get(datagram.in_stream()) is some(written)
+    and datagram.arrived_at - written.written_at < @window
+  announced = @announcements.datagrams.get(datagram.in_session()) is some(kept)
+    and datagram.arrived_at - kept.announced_at < @window
+  if is_copy { wrote_readings or announced } else { not wrote_readings }
 }

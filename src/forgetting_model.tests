@@ -1,10 +1,11 @@
 // Compares which streams are followed and reported with a model that's written from README.md's
 // rules, and shares no code with `streams`.
-import ./copies { Fingerprint }
-import ./message { Header }
-import ./origin { Origin }
+import ./copies { Copies }
+import ./incoming { Incoming }
+import ./message { Header, Layouts }
 import ./room { Limit }
-import ./streams { Limits, Streams }
+import ./streams { Streams }
+import ./tracker { Tracker }
 import ./wire { session_of }
 
 const room_in_all = 3
@@ -55,7 +56,7 @@ fn Model.reported(self) -> List<(Text, u32, Int)> {
     .map(stream => ("10.0.0.{stream.source.host}", u32(stream.source.domain), stream.readings))
 }
 
-fn reported(real: Streams, now: MonotonicTime) -> List<(Text, u32, Int)> {
+fn reported(real: Tracker, now: MonotonicTime) -> List<(Text, u32, Int)> {
   real.totals(now).map(event => {
     :stream(totals) = event.kind else panic("these are all totals")
     ("{event.stream.origin.address}", event.stream.domain, totals.readings)
@@ -64,8 +65,9 @@ fn reported(real: Streams, now: MonotonicTime) -> List<(Text, u32, Int)> {
 
 test "a stream is only forgotten for one that needs its room, oldest first" (steps: [Step; 30]) {
   var model = Model { silent_after: each(1, 36) }
-  limits = Limits { streams: Limit { total: room_in_all, per_address: room_per_address } }
-  var real = Streams.new(10s, 1h * model.silent_after, limits), now = Clock.monotonic()
+  limit = Limit { total: room_in_all, per_address: room_per_address }
+  var real = Tracker.new(Copies.new(10s), Streams.new(1h * model.silent_after, limit))
+  var now = Clock.monotonic()
   for turn, step in steps {
     (source, readings) = match step {
       :announce(source) => (source, 0)
@@ -78,9 +80,10 @@ test "a stream is only forgotten for one that needs its room, oldest first" (ste
       }
     }
 
-    origin = Origin.of(session_of("10.0.0.{source.host}:1"), merge_ports: false)
+    bytes = "{turn}"
+    datagram = Incoming.of(session_of("10.0.0.{source.host}:1"), false, bytes, now)
     header = Header { export_time: 0, sequence: u32(turn), domain: source.domain }
-    followed = real.follow(Fingerprint.of(origin, "{turn}"), header, readings, now, now)
+    followed = real.follow(datagram, header, Layouts(), readings, now)
     expect followed.is_tracked == model.hear(source, readings)
     expect reported(real, now).sorted() == model.reported().sorted()
   }

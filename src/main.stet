@@ -9,13 +9,16 @@ import server/config
 import ./announcements { Announcements }
 import ./arrivals { Arrivals }
 import ./collector { Collector }
+import ./copies { Copies }
 import ./decoder
 import ./dictionary { Dictionary }
 import ./logbook
+import ./originals { Originals }
 import ./output
 import ./receiving { Loop }
 import ./store { Store }
 import ./streams { Streams }
+import ./tracker { Tracker }
 import ./udp
 
 // The claims below cover all that's received and printed, and all that changes a template or is
@@ -25,8 +28,12 @@ claim never uses Datagrams.receive except [udp.Receiver.next]
 claim never uses udp.Receiver.next except [Loop.collect_until]
 claim never uses Collector.handle except [Loop.collect_until]
 claim never uses decoder.decode except [Collector.handle]
-claim never uses Streams.follow except [Collector.handle]
-claim never uses Announcements.remember except [Collector.handle]
+claim never uses Tracker.follow except [Collector.handle]
+claim never uses Streams.admit except [Tracker.follow]
+claim never uses Streams.add_readings except [Tracker.follow]
+claim never uses Copies.remember except [Tracker.follow]
+claim never uses Originals.remember except [Copies.remember]
+claim never uses Announcements.remember except [Copies.remember]
 claim never uses Store.put except [decoder.decode]
 claim never uses Store.remove except [decoder.decode, Store.remove_expired]
 
@@ -57,8 +64,7 @@ fn run(options: Options) {
     load_fields(options.fields.path()),
     options.merge_ports,
     Store.new(options.template_lifetime),
-    Announcements.new(options.reorder_window),
-    Streams.new(options.reorder_window, options.silent_after),
+    Tracker.new(Copies.new(options.reorder_window), Streams.new(options.silent_after)),
     logbook.open(),
   )
 

@@ -43,7 +43,7 @@ pub fn Store.new(lifetime: Duration, limit: Limit = usual_limit) -> Store {
   Store { lifetime, room: Room.new(limit) }
 }
 
-fn TemplateKey.sender(self) -> Addr { @scope.session.exporter.address }
+pub fn TemplateKey.sender(self) -> Addr { @scope.session.exporter.address }
 
 fn Entry.cost(self) -> Int {
   claim result == 512 + 32 * @template.fields.size

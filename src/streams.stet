@@ -1,6 +1,5 @@
 // Follows each stream, which is one origin and observation domain, and finds what to log about it.
 import addr { Addr }
-import ./copies { Copies, Fingerprint, Original }
 import ./event { Event, Kind, Totals }
 import ./hole { Gap }
 import ./idle { Heard, Idle }
@@ -11,16 +10,9 @@ import ./room { Limit, Room }
 
 const dormant_after = 24h
 
-// Each hole and each late message is one of the datagrams, so their limit covers those too. One
-// address has room for twice 5,000 datagrams a second, at the default window.
-pub data Limits {
-  streams: Limit = Limit { total: 20_000, per_address: 5_000 },
-  datagrams: Limit = Limit { total: 400_000, per_address: 100_000 },
-}
+const usual_limit: Limit = Limit { total: 20_000, per_address: 5_000 }
 
-spec fn is_within_limits(streams: Limit, datagrams: Limit) -> Bool {
-  streams.is_at_most(20_000, 5_000) and datagrams.is_at_most(400_000, 100_000)
-}
+spec fn is_within_limits(limit: Limit) -> Bool { limit.is_at_most(20_000, 5_000) }
 
 type Stream {
   numbers: Numbers,
@@ -33,14 +25,13 @@ type Stream {
 
 pub type Streams {
   silent_after: Duration,
-  copies: Copies,
   entries: Map<StreamId, Stream> = Map(),
   turn: Int = 0,
   idle: Idle? = none,  // only listed when room is short, and then at most once for each sweep
   room: Room,
 }
-  // These are README.md's limits, which hold whatever limits it's given.
-  claim is_within_limits(@room.limit, @copies.room.limit)
+  // These are README.md's limits, which hold whatever limit it's given.
+  claim is_within_limits(@room.limit)
 
   // Each stream is charged to the address that sent it.
   claim @room.used == @entries.size
@@ -49,49 +40,14 @@ pub type Streams {
       == @entries.entry_list().count(kept => kept.key.origin.address == address)
   }
 
-pub data Followed { is_tracked: Bool, events: List<Event> }
+pub fn Streams.new(silent_after: Duration, limit: Limit = usual_limit) -> Streams {
+  proved require is_within_limits(limit)
 
-pub fn Streams.new(
-  window: Duration,
-  silent_after: Duration,
-  limits: Limits = Limits {},
-) -> Streams {
-  proved require is_within_limits(limits.streams, limits.datagrams)
-
-  Streams {
-    silent_after,
-    copies: Copies.new(window, limits.datagrams),
-    room: Room.new(limits.streams),
-  }
-}
-
-// Returns whether the datagram is a copy, and adds it to its stream's totals if so.
-pub fn Streams.take_copy(
-  edit self,
-  datagram: Fingerprint,
-  arrived_at: MonotonicTime,
-  now: MonotonicTime,
-) -> Bool {
-  claim result == (@copies.original_of(datagram, arrived_at) is not none)
-
-  // A copy doesn't start the window again, or change any stream's numbers or silence.
-  claim identical(@copies, old @copies)
-  claim every id: StreamId {
-    @entries.get(id).map(stream => stream.progress())
-      == (old @entries).get(id).map(stream => stream.progress())
-  }
-
-  original = @copies.original_of(datagram, arrived_at) else return false
-  @add_duplicate(StreamId { origin: datagram.origin, domain: original.domain }, now)
-  true
+  Streams { silent_after, room: Room.new(limit) }
 }
 
 pub fn Streams.add_duplicate(edit self, id: StreamId, now: MonotonicTime) {
-  claim identical(@copies, old @copies)
-  claim every each: StreamId {
-    @entries.get(each).map(stream => stream.progress())
-      == (old @entries).get(each).map(stream => stream.progress())
-  }
+  claim @has_progress_of(old self)
 
   @hear(id, now)
   if edit @entries.get(id) is some(stream) { stream.totals.add_duplicate() }
@@ -104,67 +60,54 @@ fn Streams.hear(edit self, id: StreamId, now: MonotonicTime) {
   stream.turn = @turn
 }
 
-// Takes in a well-formed message that isn't a copy, once its readings have been written.
-pub fn Streams.follow(
+// Notes that the stream has been heard, and starts it at this message if it's new. Returns false if
+// there's no room for it.
+pub fn Streams.admit(
   edit self,
-  datagram: Fingerprint,
+  id: StreamId,
   header: Header,
-  readings: Size,
   arrived_at: MonotonicTime,
   now: MonotonicTime,
-) -> Followed {
-  // A message changes nothing but its own stream, unless that's new and needs another's room.
-  spec own = StreamId { origin: datagram.origin, domain: header.domain }
-  claim every other: StreamId {
-    other == own
-      or @entries.get(other) == (old @entries).get(other)
-      or (not (old @entries).has(own)
-        and (old @room).is_full_for(datagram.origin.address, 1)
-        and not @entries.has(other)
-        and (old self).may_forget(other, arrived_at))
-  }
+) -> Bool {
+  claim result == @has(id)
+  claim result or @has_no_room_for(id)
+  claim @keeps_others(old self, id, arrived_at)
 
-  claim every event in result.events { event.stream == own }
-
-  // Only a datagram that wrote readings is remembered, so no other can have a copy.
-  claim every other: Fingerprint {
-    @copies.originals.get(other)
-      == if other == datagram and readings > 0 and result.is_tracked {
-        Original { domain: header.domain, written_at: now }
-      } else {
-        (old @copies).originals.get(other)
-      }
-  }
-
-  // It's only untracked if the room is full, in all or for its address.
-  spec sender = datagram.origin.address
-  claim result.is_tracked
-    or (not @entries.has(own) and @room.is_full_for(sender, 1))
-    or (readings > 0 and @copies.room.is_full_for(sender, 1))
-
-  id = StreamId { origin: datagram.origin, domain: header.domain }
   if not @entries.has(id) {
-    @make_room(datagram.sender(), arrived_at)
-    if not @room.reserve(datagram.sender()) { return Followed { is_tracked: false, events: [] } }
+    @make_room(id.origin.address, arrived_at)
+    if not @room.reserve(id.origin.address) { return false }
     @entries[id] = Stream { numbers: Numbers.new(header), heard_at: now, turn: 0, written_at: now }
   }
 
   @hear(id, now)
-  edit stream = @entries[id]
-  if readings == 0 { return Followed { is_tracked: true, events: [] } }
+  true
+}
 
-  is_tracked = @copies.remember(datagram, Original { domain: header.domain, written_at: now })
-  var found = stream.add_readings(readings, @silent_after, now)
+// Takes in a message that wrote readings. `has_room` says that it may open or fill a hole.
+pub fn Streams.add_readings(
+  edit self,
+  id: StreamId,
+  header: Header,
+  count: Size,
+  has_room: Bool,
+  window: Duration,
+  arrived_at: MonotonicTime,
+  now: MonotonicTime,
+) -> List<Event> {
+  proved require @has(id) and count > 0
+
+  edit stream = @entries[id]
+  var found = stream.add_readings(count, @silent_after, now)
 
   // A message that comes in order opens no hole and fills none, so it needs no room.
-  if is_tracked or header.sequence == stream.numbers.expected {
-    if stream.numbers.cover(header, readings, @copies.window, arrived_at, now) is some(reset) {
+  if has_room or header.sequence == stream.numbers.expected {
+    if stream.numbers.cover(header, count, window, arrived_at, now) is some(reset) {
       found.append(kinds_of(reset.gaps))
       found.push(:reset(reset.expected, reset.sequence))
     }
   }
 
-  Followed { is_tracked, events: stream.tally(id, found) }
+  stream.tally(id, found)
 }
 
 // If the address has no room for a stream, forgets the dormant one that's been unheard for longest,
@@ -198,21 +141,17 @@ fn Streams.list_idle(self) -> Idle {
   }))
 }
 
-// README.md's rule, for the claim above.
-spec fn Streams.may_forget(self, id: StreamId, at: MonotonicTime) -> Bool {
-  @entries.get(id) is some(stream) and stream.is_silent and at - stream.heard_at >= 24h
-}
-
-// Does what has come due. A window only ends once all that arrived within it has been read.
-pub fn Streams.sweep(edit self, read_up_to: MonotonicTime, now: MonotonicTime) -> List<Event> {
-  // No stream is forgotten just because time has passed.
-  claim every id: StreamId { @entries.has(id) == (old @entries).has(id) }
-
-  @copies.remove_expired(read_up_to)
+// Closes the holes that are due, and finds the streams that have fallen silent.
+pub fn Streams.sweep(
+  edit self,
+  window: Duration,
+  read_up_to: MonotonicTime,
+  now: MonotonicTime,
+) -> List<Event> {
   @idle = none
   var events = List<Event>()
   for id, edit stream in @entries {
-    var found = kinds_of(stream.numbers.close_due(@copies.window, read_up_to))
+    var found = kinds_of(stream.numbers.close_due(window, read_up_to))
     if stream.falls_silent(@silent_after, now) { found.push(:silent) }
     events.append(stream.tally(id, found))
   }
@@ -236,10 +175,6 @@ pub fn Streams.totals(self, now: MonotonicTime) -> List<Event> {
 }
 
 fn kinds_of(gaps: [Gap]) -> List<Kind> { gaps.map(gap => Kind.gap(gap)) }
-
-spec fn Stream.progress(self) -> (Numbers, MonotonicTime, Bool) {
-  (@numbers, @written_at, @is_silent)
-}
 
 // A dormant stream has no `stream` lines, and is forgotten if a new one needs its room.
 fn Stream.is_dormant(self, now: MonotonicTime) -> Bool {
@@ -273,4 +208,37 @@ fn Stream.add_readings(
 fn Stream.tally(edit self, id: StreamId, found: [Kind]) -> List<Event> {
   for kind in found { @totals.add(kind) }
   found.map(kind => Event { stream: id, kind })
+}
+
+// What follows is README.md's terms, for the claims here and in src/tracker.stet.
+
+pub spec fn Streams.has(self, id: StreamId) -> Bool { @entries.has(id) }
+
+pub spec fn Streams.has_no_room_for(self, id: StreamId) -> Bool {
+  not @entries.has(id) and @room.is_full_for(id.origin.address, 1)
+}
+
+// Whether every stream but `own` is as it was, unless it was forgotten to make room for `own`.
+pub spec fn Streams.keeps_others(self, before: Streams, own: StreamId, at: MonotonicTime) -> Bool {
+  every other: StreamId {
+    other == own
+      or @entries.get(other) == before.entries.get(other)
+      or (before.has_no_room_for(own) and not @entries.has(other) and before.may_forget(other, at))
+  }
+}
+
+spec fn Streams.may_forget(self, id: StreamId, at: MonotonicTime) -> Bool {
+  @entries.get(id) is some(stream) and stream.is_silent and at - stream.heard_at >= 24h
+}
+
+// Whether every stream's numbers and silence are as they were.
+pub spec fn Streams.has_progress_of(self, before: Streams) -> Bool {
+  every id: StreamId {
+    @entries.get(id).map(stream => stream.progress())
+      == before.entries.get(id).map(stream => stream.progress())
+  }
+}
+
+spec fn Stream.progress(self) -> (Numbers, MonotonicTime, Bool) {
+  (@numbers, @written_at, @is_silent)
 }

@@ -1,12 +1,14 @@
-// Compares `streams` with a model that's written from README.md's rules, and shares no code with
-// it. The model follows one stream alone, keeps all that it sent, and lists each hole's numbers
-// singly.
-import ./copies { Fingerprint }
+// Compares each stream's copies, gaps and silence with a model that's written from README.md's
+// rules, and shares no code with the tracker. The model follows one stream alone, keeps all that it
+// sent, and lists each hole's numbers singly.
+import ./copies { Copies }
 import ./event { Event, Kind, Totals }
 import ./hole { Gap }
-import ./message { Header }
+import ./incoming { Incoming }
+import ./message { Header, Layouts }
 import ./origin { Origin, StreamId }
 import ./streams { Streams }
+import ./tracker { Tracker }
 import ./wire { session_of }
 
 const window_seconds = 4
@@ -124,7 +126,8 @@ fn Source.kinds_in(self, events: [Event], merge_ports: Bool) -> List<Kind> {
 test "each stream's copies, gaps and silence are those of a model of it alone" (steps: List<Step>) {
   merge_ports = each(false, true)
   start = Clock.monotonic()
-  var real = Streams.new(1s * window_seconds, 1s * silent_seconds), events = List<Event>()
+  var real = Tracker.new(Copies.new(1s * window_seconds), Streams.new(1s * silent_seconds))
+  var events = List<Event>()
   var models = Map<Source, Model>(), latest = Map<Source, Sent>(), second = 0
   for step in steps {
     now = start + 1s * second
@@ -150,9 +153,9 @@ test "each stream's copies, gaps and silence are those of a model of it alone" (
     stream = source.stream(merge_ports)
     latest[stream] = sent
     first = Model { expected: sent.offset, expected_since: sent.export_time, last_reading: second }
-    origin = Origin.of(session_of(source.exporter), merge_ports)
-    datagram = Fingerprint.of(origin, "{source.domain} {sent}")
-    is_copy = real.take_copy(datagram, now, now)
+    bytes = "{source.domain} {sent}"
+    datagram = Incoming.of(session_of(source.exporter), merge_ports, bytes, now)
+    is_copy = real.take_copy(datagram, now)
     expect is_copy == models.get_or_insert(stream, first).receive(sent, second)
     if is_copy { continue }
 
@@ -162,7 +165,7 @@ test "each stream's copies, gaps and silence are those of a model of it alone" (
       domain: source.domain,
     }
 
-    followed = real.follow(datagram, header, sent.readings, now, now)
+    followed = real.follow(datagram, header, Layouts(), sent.readings, now)
     expect followed.is_tracked
     events.append(followed.events)
     expect source.kinds_in(events, merge_ports) == models[stream].logged

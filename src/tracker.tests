@@ -1,25 +1,36 @@
-import ./origin { Origin }
+import ./event { Totals }
+import ./hole { Gap }
+import ./originals { Originals }
+import ./room { Limit }
 import ./wire { session_of }
 
-// Some streams, and the time at which they get their next message.
-type Bench { streams: Streams, now: MonotonicTime, merge_ports: Bool = false }
+// A tracker, and the time at which it gets its next message.
+type Bench { tracker: Tracker, now: MonotonicTime, merge_ports: Bool = false }
 
-fn Bench.new(limits: Limits = Limits {}, silent_after: Duration = 5m) -> Bench {
-  Bench { streams: Streams.new(10s, silent_after, limits), now: Clock.monotonic() }
+const plenty: Limit = Limit { total: 999, per_address: 999 }
+
+fn Bench.new(
+  streams: Limit = plenty,
+  datagrams: Limit = plenty,
+  silent_after: Duration = 5m,
+) -> Bench {
+  copies = Copies.new(10s, Originals.new(datagrams))
+  Bench { tracker: Tracker.new(copies, Streams.new(silent_after, streams)), now: Clock.monotonic() }
 }
 
 // Returns each event's word, and "copy" or "untracked" if the message is one.
 fn Bench.send(edit self, exporter: Str, sequence: u32, readings: Size) -> List<Text> {
-  datagram = Fingerprint.of(Origin.of(session_of(exporter), @merge_ports), "{sequence} {readings}")
-  if @streams.take_copy(datagram, @now, @now) { return ["copy"] }
-  followed =
-    @streams.follow(datagram, Header { export_time: 0, sequence, domain: 1 }, readings, @now, @now)
+  bytes = "{sequence} {readings}"
+  datagram = Incoming.of(session_of(exporter), @merge_ports, bytes, @now)
+  if @tracker.take_copy(datagram, @now) { return ["copy"] }
+  header = Header { export_time: 0, sequence, domain: 1 }
+  followed = @tracker.follow(datagram, header, Layouts(), readings, @now)
   words_of(followed.events) + if followed.is_tracked { [] } else { ["untracked"] }
 }
 
 fn Bench.wait(edit self, time: Duration) -> List<Text> {
   @now += time
-  words_of(@streams.sweep(@now, @now))
+  words_of(@tracker.sweep(@now, @now))
 }
 
 fn words_of(events: [Event]) -> List<Text> { events.map(event => copy event.line().cut(' ').0) }
@@ -32,12 +43,12 @@ test "only a stream's first message sets its number without writing readings" {
   expect bench.send(north, 7, 1).is_empty()
   expect bench.send(north, 7, 1) == ["copy"]
   expect bench.send(north, 0, 3) == ["gap", "reset"]
-  expect bench.streams.totals(bench.now).map(event => event.kind)
+  expect bench.tracker.totals(bench.now).map(event => event.kind)
     == [:stream(Totals { readings: 4, missing: 2, duplicate: 1, reset: 1 })]
 }
 
 test "a stream with no room is untracked, and leaves room for other addresses" {
-  var bench = Bench.new(Limits { streams: Limit { total: 2, per_address: 1 } })
+  var bench = Bench.new(streams: Limit { total: 2, per_address: 1 })
   expect bench.send(north, 0, 1).is_empty()
   for readings in [0, 1, 1] {
     expect bench.send("10.0.0.7:2", 0, readings) == ["untracked"]
@@ -49,20 +60,20 @@ test "a stream with no room is untracked, and leaves room for other addresses" {
 }
 
 test "merged ports take one stream's room, and have one set of totals" {
-  var bench = Bench.new(Limits { streams: Limit { total: 2, per_address: 1 } })
+  var bench = Bench.new(streams: Limit { total: 2, per_address: 1 })
   bench.merge_ports = true
   for port in 0..100 {
     expect bench.send("10.0.0.7:{port}", u32(port), 1).is_empty()
   }
 
   expect bench.send(north, 99, 1) == ["copy"]
-  expect bench.streams.totals(bench.now).map(event => event.kind)
+  expect bench.tracker.totals(bench.now).map(event => event.kind)
     == [:stream(Totals { readings: 100, duplicate: 1 })]
   expect bench.send("10.0.0.8:1", 0, 1).is_empty()
 }
 
 test "datagrams with no room cause no gap if they're in order, and hide none if they aren't" {
-  var bench = Bench.new(Limits { datagrams: Limit { total: 1, per_address: 1 } })
+  var bench = Bench.new(datagrams: Limit { total: 1, per_address: 1 })
   expect bench.send(north, 0, 1).is_empty()
   expect bench.send(north, 1, 1) == ["untracked"]
   expect bench.wait(10s).is_empty()
@@ -70,7 +81,7 @@ test "datagrams with no room cause no gap if they're in order, and hide none if 
   expect bench.send(north, 4, 1) == ["untracked"]
   expect bench.wait(10s).is_empty()
   expect bench.send(north, 5, 1).is_empty()
-  expect bench.streams.close_holes().map(event => event.kind)
+  expect bench.tracker.close_holes().map(event => event.kind)
     == [:gap(Gap { first: 3, count: 2, from: 0, to: 0 })]
 }
 
@@ -95,7 +106,7 @@ test "a silence that ends between two sweeps is logged, and a copy doesn't put i
 }
 
 test "a stream that writes untracked readings isn't silent" {
-  var bench = Bench.new(Limits { datagrams: Limit { total: 0, per_address: 0 } })
+  var bench = Bench.new(datagrams: Limit { total: 0, per_address: 0 })
   for sequence in [0, 7, 3] {
     expect bench.send(north, u32(sequence), 1) == ["untracked"]
     expect bench.wait(4m).is_empty()
@@ -103,13 +114,13 @@ test "a stream that writes untracked readings isn't silent" {
 }
 
 test "a silent stream gives its room to a new one from 24 hours after its last datagram" {
-  var bench = Bench.new(Limits { streams: Limit { total: 1, per_address: 1 } })
+  var bench = Bench.new(streams: Limit { total: 1, per_address: 1 })
   _ = bench.send(north, 0, 1)
   expect bench.wait(23h) == ["silent"]
   _ = bench.send(north, 1, 0)
   _ = bench.wait(24h - 1ms)
   expect bench.send("10.0.0.8:1", 0, 1) == ["untracked"]
-  expect bench.wait(1ms).is_empty() and bench.streams.totals(bench.now).is_empty()
+  expect bench.wait(1ms).is_empty() and bench.tracker.totals(bench.now).is_empty()
   expect bench.send("10.0.0.8:1", 0, 1).is_empty()
   expect bench.wait(24h) == ["silent"]
   expect bench.send(north, 4_000_000_000, 1).is_empty()
@@ -118,16 +129,16 @@ test "a silent stream gives its room to a new one from 24 hours after its last d
 test "a stream keeps its totals' line until it's silent" {
   var bench = Bench.new(silent_after: 48h)
   _ = bench.send(north, 0, 1)
-  expect bench.wait(47h).is_empty() and bench.streams.totals(bench.now).size == 1
-  expect bench.wait(1h) == ["silent"] and bench.streams.totals(bench.now).is_empty()
+  expect bench.wait(47h).is_empty() and bench.tracker.totals(bench.now).size == 1
+  expect bench.wait(1h) == ["silent"] and bench.tracker.totals(bench.now).is_empty()
 }
 
 test "a stream isn't forgotten while a stall keeps its hole open" {
-  var bench = Bench.new(Limits { streams: Limit { total: 1, per_address: 1 } })
+  var bench = Bench.new(streams: Limit { total: 1, per_address: 1 })
   for sequence in [0, 5] { _ = bench.send(north, u32(sequence), 1) }
   stalled_at = bench.now
   bench.now += 25h
-  expect words_of(bench.streams.sweep(stalled_at, bench.now)) == ["silent"]
+  expect words_of(bench.tracker.sweep(stalled_at, bench.now)) == ["silent"]
   expect bench.send("10.0.0.8:1", 0, 1) == ["untracked"]
   expect bench.wait(0s) == ["gap"] and bench.send("10.0.0.8:1", 0, 1).is_empty()
 }
