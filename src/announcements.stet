@@ -33,10 +33,31 @@ pub type Announcements {
   claim is_within_limits(@room.limit)
   claim @room.used == @datagrams.size + @layouts.size
   claim every address: Addr {
-    @room.used_by(address)
-      == @datagrams.entry_list().count(kept => kept.key.origin.address == address)
-        + @layouts.entry_list().count(kept => kept.key.scope.session.exporter.address == address)
+    @room.used_by(address) == places_of(@datagrams, address) + places_of(@layouts, address)
   }
+
+// A key that takes a place in its sender's share.
+trait Charged { charged_to(self) -> Addr }
+
+Fingerprint is Charged {
+  fn charged_to(self) -> Addr {
+    claim result == @origin.address
+
+    @sender()
+  }
+}
+
+TemplateKey is Charged {
+  fn charged_to(self) -> Addr {
+    claim result == @scope.session.exporter.address
+
+    @sender()
+  }
+}
+
+spec fn places_of<K: Charged + Key + Copy, V: Copy>(entries: Map<K, V>, address: Addr) -> Int {
+  entries.entry_list().count(kept => kept.key.charged_to() == address)
+}
 
 pub fn Announcements.new(limit: Limit = usual_limit) -> Announcements {
   proved require is_within_limits(limit)
@@ -95,6 +116,10 @@ pub fn Announcements.remember(
 
   var has_room = true
   for id, template in announced {
+    invariant every address: Addr {
+      @room.used_by(address) == places_of(@datagrams, address) + places_of(@layouts, address)
+    }
+
     key = TemplateKey { scope, id }
     if edit @layouts.get(key) is some(layout) {
       layout.announced_at = now
@@ -110,24 +135,28 @@ pub fn Announcements.remember(
 
 // Frees the room of the datagrams whose copies would all have been read by now.
 pub fn Announcements.remove_expired(edit self, window: Duration, read_up_to: MonotonicTime) {
-  datagrams = @datagrams.filter_map((sent, kept) => if read_up_to - kept.announced_at >= window {
-    sent
-  } else {
-    none
-  })
+  remove_where(edit @datagrams, edit @room, kept => read_up_to - kept.announced_at >= window)
+  remove_where(edit @layouts, edit @room, kept => read_up_to - kept.announced_at >= window)
+}
 
-  for sent in datagrams {
-    if @datagrams.swap_remove(sent) is not none { @room.release(sent.sender()) }
+fn remove_where<K: Charged + Key + Copy, V: Copy>(
+  edit entries: Map<K, V>,
+  edit room: Room,
+  is_expired: fn(V) -> Bool,
+) {
+  proved require every address: Addr { room.used_by(address) >= places_of(entries, address) }
+
+  // Each entry that goes gives its place back to its own sender.
+  claim room.limit == (old room).limit
+  claim room.used - entries.size == (old room).used - (old entries).size
+  claim every address: Addr {
+    room.used_by(address) - places_of(entries, address)
+      == (old room).used_by(address) - places_of(old entries, address)
   }
 
-  layouts = @layouts.filter_map((key, kept) => if read_up_to - kept.announced_at >= window {
-    key
-  } else {
-    none
-  })
-
-  for key in layouts {
-    if @layouts.swap_remove(key) is not none { @room.release(key.sender()) }
+  expired = entries.filter_map((key, kept) => if is_expired(kept) { copy key } else { none })
+  for key in expired {
+    if entries.swap_remove(key) is not none { room.release(key.charged_to()) }
   }
 }
 
