@@ -50,7 +50,7 @@ pub fn Room.reserve(edit self, address: Addr, amount: Amount = 1) -> Bool {
 pub fn Room.release(edit self, address: Addr, amount: Amount = 1) {
   proved require @used_by(address) >= amount
 
+  share = @used_by(address) - amount
   @used -= amount
-  share = @shares[address] - amount
   if share == 0 { @shares.swap_remove(address) } else { @shares[address] = share }
 }
