@@ -1,12 +1,11 @@
-// Follows each stream, which is one origin and observation domain, and finds what to log about it.
+// Says which streams are followed, and which is forgotten when a new one needs room. A stream is
+// one origin and observation domain, and src/stream.stet follows each.
 import addr { Addr }
-import ./event { Event, Kind, Totals }
-import ./hole { Gap }
-import ./idle { Heard, Idle }
+import ./event { Event, Kind }
 import ./message { Header }
-import ./numbers { Numbers }
 import ./origin { StreamId }
-import ./room { Limit, Room }
+import ./room { Limit, Room, Shortage }
+import ./stream { Stream }
 
 const dormant_after = 24h
 
@@ -14,20 +13,21 @@ const usual_limit: Limit = Limit { total: 20_000, per_address: 5_000 }
 
 spec fn is_within_limits(limit: Limit) -> Bool { limit.is_at_most(20_000, 5_000) }
 
-type Stream {
-  numbers: Numbers,
-  heard_at: MonotonicTime,
-  turn: Int,  // orders the streams by when they were last heard, even at the same time
-  written_at: MonotonicTime,  // the time of its last reading, or else of its first message
-  is_silent: Bool = false,
-  totals: Totals = Totals {},
+// When a stream last sent anything. Turns put streams in order even if they have the same time.
+data Heard { at: MonotonicTime, turn: Int }
+
+type Entry { stream: Stream, heard: Heard }
+
+// A dormant stream has no `stream` lines, and is forgotten if a new one needs its room.
+fn Entry.is_dormant(self, now: MonotonicTime) -> Bool {
+  @stream.is_silent and now - @heard.at >= dormant_after
 }
 
 pub type Streams {
   silent_after: Duration,
-  entries: Map<StreamId, Stream> = Map(),
+  entries: Map<StreamId, Entry> = Map(),
   turn: Int = 0,
-  idle: Idle? = none,  // only listed when room is short, and then at most once for each sweep
+  candidates: Candidates? = none,  // a cache, which is explained at its type
   room: Room,
 }
   // These are README.md's limits, which hold whatever limit it's given.
@@ -49,15 +49,19 @@ pub fn Streams.new(silent_after: Duration, limit: Limit = usual_limit) -> Stream
 pub fn Streams.add_duplicate(edit self, id: StreamId, now: MonotonicTime) {
   claim @has_progress_of(old self)
 
-  @hear(id, now)
-  if edit @entries.get(id) is some(stream) { stream.totals.add_duplicate() }
+  if @hear(id, now) { @entries[id].stream.add_duplicate() }
 }
 
-fn Streams.hear(edit self, id: StreamId, now: MonotonicTime) {
-  edit stream = @entries.get(id) else return
-  @turn = @turn.saturating_add(1)
-  stream.heard_at = now
-  stream.turn = @turn
+// Returns false if the stream isn't followed.
+fn Streams.hear(edit self, id: StreamId, now: MonotonicTime) -> Bool {
+  edit entry = @entries.get(id) else return false
+  entry.heard = next_heard(edit @turn, now)
+  true
+}
+
+fn next_heard(edit turn: Int, now: MonotonicTime) -> Heard {
+  turn = turn.saturating_add(1)
+  Heard { at: now, turn }
 }
 
 // Notes that the stream has been heard, and starts it at this message if it's new. Returns false if
@@ -73,13 +77,13 @@ pub fn Streams.admit(
   claim result or @has_no_room_for(id)
   claim @keeps_others(old self, id, arrived_at)
 
-  if not @entries.has(id) {
-    @make_room(id.origin.address, arrived_at)
-    if not @room.reserve(id.origin.address) { return false }
-    @entries[id] = Stream { numbers: Numbers.new(header), heard_at: now, turn: 0, written_at: now }
-  }
+  if @hear(id, now) { return true }
 
-  @hear(id, now)
+  sender = id.origin.address
+  if @room.shortage(sender) is some(shortage) { @forget_one(shortage, sender, arrived_at) }
+  if not @room.reserve(sender) { return false }
+
+  @entries[id] = Entry { stream: Stream.new(header, now), heard: next_heard(edit @turn, now) }
   true
 }
 
@@ -96,49 +100,15 @@ pub fn Streams.add_readings(
 ) -> List<Event> {
   proved require @has(id) and count > 0
 
-  edit stream = @entries[id]
+  edit stream = @entries[id].stream
   var found = stream.add_readings(count, @silent_after, now)
 
   // A message that comes in order opens no hole and fills none, so it needs no room.
   if has_room or header.sequence == stream.numbers.expected {
-    if stream.numbers.cover(header, count, window, arrived_at, now) is some(reset) {
-      found.append(kinds_of(reset.gaps))
-      found.push(:reset(reset.expected, reset.sequence))
-    }
+    found.append(stream.cover(header, count, window, arrived_at, now))
   }
 
-  stream.tally(id, found)
-}
-
-// If the address has no room for a stream, forgets the dormant one that's been unheard for longest,
-// of those that would make some.
-fn Streams.make_room(edit self, address: Addr, arrived_at: MonotonicTime) {
-  shortage = @room.shortage(address) else return
-  among: Addr? = match shortage {
-    :own_share => address
-    :total => none
-  }
-
-  var idle = @idle.take() else @list_idle()
-  oldest = idle.oldest(among, heard => @entries.get(heard.id)?.turn == heard.turn)
-  @idle = idle
-
-  id = oldest else return
-  stream = @entries.get(id) else return
-  if not stream.is_dormant(arrived_at) { return }
-  @entries.swap_remove(id)
-  @room.release(id.origin.address)
-}
-
-// Lists the silent streams that have no gap left to log.
-fn Streams.list_idle(self) -> Idle {
-  Idle.of(@entries.filter_map((id, stream) => {
-    if stream.is_silent and stream.numbers.holes.is_empty() {
-      Heard { id, turn: stream.turn }
-    } else {
-      none
-    }
-  }))
+  events_of(id, found)
 }
 
 // Closes the holes that are due, and finds the streams that have fallen silent.
@@ -148,12 +118,12 @@ pub fn Streams.sweep(
   read_up_to: MonotonicTime,
   now: MonotonicTime,
 ) -> List<Event> {
-  @idle = none
+  @candidates = none
   var events = List<Event>()
-  for id, edit stream in @entries {
-    var found = kinds_of(stream.numbers.close_due(window, read_up_to))
-    if stream.falls_silent(@silent_after, now) { found.push(:silent) }
-    events.append(stream.tally(id, found))
+  for id, edit entry in @entries {
+    var found = entry.stream.close_due(window, read_up_to)
+    found.append(entry.stream.notice_silence(@silent_after, now))
+    events.append(events_of(id, found))
   }
 
   events
@@ -161,53 +131,91 @@ pub fn Streams.sweep(
 
 pub fn Streams.close_holes(edit self) -> List<Event> {
   var events = List<Event>()
-  for id, edit stream in @entries {
-    events.append(stream.tally(id, kinds_of(stream.numbers.close_all())))
-  }
-
+  for id, edit entry in @entries { events.append(events_of(id, entry.stream.close_all())) }
   events
 }
 
 pub fn Streams.totals(self, now: MonotonicTime) -> List<Event> {
-  @entries.filter_map((id, stream) => {
-    if stream.is_dormant(now) { none } else { Event { stream: id, kind: :stream(stream.totals) } }
+  @entries.filter_map((id, entry) => {
+    if entry.is_dormant(now) {
+      none
+    } else {
+      Event { stream: id, kind: :stream(entry.stream.totals) }
+    }
   })
 }
 
-fn kinds_of(gaps: [Gap]) -> List<Kind> { gaps.map(gap => Kind.gap(gap)) }
-
-// A dormant stream has no `stream` lines, and is forgotten if a new one needs its room.
-fn Stream.is_dormant(self, now: MonotonicTime) -> Bool {
-  @is_silent and now - @heard_at >= dormant_after
-}
-
-// Returns true just once in each silence.
-fn Stream.falls_silent(edit self, silent_after: Duration, now: MonotonicTime) -> Bool {
-  if @is_silent or now - @written_at < silent_after { return false }
-  @is_silent = true
-  true
-}
-
-// A silence that ends before a sweep has noticed it is still logged.
-fn Stream.add_readings(
-  edit self,
-  count: Size,
-  silent_after: Duration,
-  now: MonotonicTime,
-) -> List<Kind> {
-  var found = List<Kind>()
-  if @falls_silent(silent_after, now) { found.push(:silent) }
-  if @is_silent { found.push(:resumed) }
-  @is_silent = false
-  @written_at = now
-  @totals.add_readings(count)
-  found
-}
-
-// Adds what was found to the stream's totals, and returns it to be logged.
-fn Stream.tally(edit self, id: StreamId, found: [Kind]) -> List<Event> {
-  for kind in found { @totals.add(kind) }
+fn events_of(id: StreamId, found: [Kind]) -> List<Event> {
   found.map(kind => Event { stream: id, kind })
+}
+
+// Forgets the stream that's been unheard for longest, of those that would end the sender's
+// shortage. If that one isn't dormant, no other is.
+fn Streams.forget_one(edit self, shortage: Shortage, sender: Addr, arrived_at: MonotonicTime) {
+  var candidates = @candidates.take() else Candidates.of(@entries)
+  oldest = match shortage {
+    :own_share => candidates.oldest_of(sender, @entries)
+    :total => candidates.oldest(@entries)
+  }
+
+  @candidates = candidates
+
+  id = oldest else return
+  entry = @entries.get(id) else return
+  if not entry.is_dormant(arrived_at) { return }
+  @entries.swap_remove(id)
+  @room.release(id.origin.address)
+}
+
+// The silent streams that have no gap left to log, with the one unheard for longest last.
+//
+// It's a cache, so that a flood of new streams doesn't search all the others for each datagram.
+// It's made when room is short, and dropped by the next sweep. Until then it can be trusted:
+// - It lacks none that could be forgotten. A stream only falls silent, or has its holes closed, in
+//   a sweep or by being heard. One that has just been heard is 24 hours from being dormant.
+// - One that's listed only changes by being heard or forgotten. Its turn then doesn't match, and
+//   it's passed over.
+type Candidates { all: List<Candidate>, by_address: Map<Addr, List<Candidate>> }
+
+data Candidate { id: StreamId, turn: Int }
+
+fn Candidates.of(entries: Map<StreamId, Entry>) -> Candidates {
+  var all = entries.filter_map((id, entry) => {
+    if entry.stream.is_silent and entry.stream.numbers.holes.is_empty() {
+      Candidate { id, turn: entry.heard.turn }
+    } else {
+      none
+    }
+  })
+
+  all.sort_by(candidate => candidate.turn)
+  all.reverse()
+
+  var by_address = Map<Addr, List<Candidate>>()
+  for candidate in all {
+    by_address.get_or_insert(candidate.id.origin.address, []).push(candidate)
+  }
+
+  Candidates { all, by_address }
+}
+
+fn Candidates.oldest(edit self, entries: Map<StreamId, Entry>) -> StreamId? {
+  last_unchanged(edit @all, entries)
+}
+
+fn Candidates.oldest_of(edit self, address: Addr, entries: Map<StreamId, Entry>) -> StreamId? {
+  edit listed = try @by_address.get(address)
+  last_unchanged(edit listed, entries)
+}
+
+// Those that it passes over are taken off the list.
+fn last_unchanged(edit listed: List<Candidate>, entries: Map<StreamId, Entry>) -> StreamId? {
+  while listed.last() is some(candidate) {
+    if entries.get(candidate.id)?.heard.turn == candidate.turn { return candidate.id }
+    listed.pop()
+  }
+
+  none
 }
 
 // What follows is README.md's terms, for the claims here and in src/tracker.stet.
@@ -228,17 +236,13 @@ pub spec fn Streams.keeps_others(self, before: Streams, own: StreamId, at: Monot
 }
 
 spec fn Streams.may_forget(self, id: StreamId, at: MonotonicTime) -> Bool {
-  @entries.get(id) is some(stream) and stream.is_silent and at - stream.heard_at >= 24h
+  @entries.get(id) is some(entry) and entry.stream.is_silent and at - entry.heard.at >= 24h
 }
 
 // Whether every stream's numbers and silence are as they were.
 pub spec fn Streams.has_progress_of(self, before: Streams) -> Bool {
   every id: StreamId {
-    @entries.get(id).map(stream => stream.progress())
-      == before.entries.get(id).map(stream => stream.progress())
+    @entries.get(id).map(entry => entry.stream.progress())
+      == before.entries.get(id).map(entry => entry.stream.progress())
   }
-}
-
-spec fn Stream.progress(self) -> (Numbers, MonotonicTime, Bool) {
-  (@numbers, @written_at, @is_silent)
 }
