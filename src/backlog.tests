@@ -1,3 +1,5 @@
+import tasks
+
 // A log that takes `room` more bytes. After that it fails if it's a disk, and otherwise waits.
 type Sink { text: List<u8> = [], room: Size = 1 << 40, is_disk: Bool = false }
 
@@ -10,6 +12,8 @@ fn Sink.write(edit self, bytes: [u8]) -> Outcome {
   :failed
 }
 
+fn Sink.lines(self) -> List<Text> { @text.utf8_lossy().lines().map(line => copy line) }
+
 fn Backlog.add_numbered(edit self, first: Int, count: Size) {
   for line in numbered(first, count) { @add(:note(line)) }
 }
@@ -19,8 +23,8 @@ fn numbered(first: Int, count: Size) -> List<Text> { List.filled_by(count, at =>
 // Returns the lines that a log with plenty of room gets.
 fn Backlog.take_due(edit self, now: MonotonicTime) -> List<Text> {
   var sink = Sink {}
-  _ = @write_due(now, bytes => sink.write(bytes))
-  sink.text.utf8_lossy().lines().map(line => copy line)
+  @write_due(() => now, bytes => sink.write(bytes))
+  sink.lines()
 }
 
 test "lines are due at once and in order, with a pause of 10 ms after each thousand" {
@@ -30,10 +34,17 @@ test "lines are due at once and in order, with a pause of 10 ms after each thous
   expect backlog.take_due(start) == numbered(0, 1) and backlog.next_write(start) is none
 
   backlog.add_numbered(1, 2000)
-  expect backlog.take_due(start + 1ms) == numbered(1, 999)
 
   // The pause is as long after a slow write.
-  backlog.begin_pause(start + 50ms)
+  var sink = Sink {}
+  backlog.write_due(
+    () => Clock.monotonic(),
+    bytes => {
+      if sink.text.is_empty() { _ = tasks.sleep(50ms) }
+      sink.write(bytes)
+    },
+  )
+  expect sink.lines() == numbered(1, 999)
   expect backlog.take_due(start + 59ms).is_empty() and backlog.next_write(start) == start + 60ms
   expect backlog.take_due(start + 60ms) == numbered(1000, 1000)
   expect backlog.take_due(start + 1h) == numbered(2000, 1) and backlog.next_write(start) is none
@@ -49,15 +60,29 @@ test "a log with no room is tried again soon, and only loses the lines beyond th
   now = Clock.monotonic()
   var backlog = Backlog.new(limit: 2)
   backlog.add_numbered(0, 6)
-  _ = backlog.write_due(now, _ => :took(0))
+  backlog.write_due(() => now, _ => :took(0))
   expect backlog.next_write(now) == now + 1ms
   notice = "(3 lines weren't written: standard error failed, or wasn't read in time)"
   expect backlog.take_due(now) == ["<0>", notice, "<4>", "<5>"]
 }
 
+test "a log stays held up when a line is ended for a reading, until nothing is left to give way" {
+  now = Clock.monotonic()
+  more = each(0, 1)
+  var backlog = Backlog.new(), sink = Sink { room: 1 }
+  backlog.add_numbered(0, 1 + more)
+  backlog.write_due(() => now, bytes => sink.write(bytes))
+  sink.room = 99
+  expect backlog.end_line(bytes => sink.write(bytes)) and sink.lines() == ["<0>"]
+  expect backlog.is_held_up
+
+  backlog.give_way(() => now)
+  expect backlog.is_held_up == (more == 1) and backlog.take_due(now) == numbered(1, more)
+}
+
 type Few = Int where 0 <= it <= 5
 type Room = Int where 0 <= it <= 99
-type Step = add(Few) | write(Room, is_disk: Bool) | end_line(Room) | keep_only_last
+type Step = add(Few) | write(Room, is_disk: Bool) | give_way | end_line(Room) | keep_only_last
 
 test "each line is written whole and in order, or counted where it's missing" (steps: List<Step>) {
   now = Clock.monotonic()
@@ -70,7 +95,11 @@ test "each line is written whole and in order, or counted where it's missing" (s
       }
       :write(room, is_disk) => {
         sink = Sink { text: sink.text, room, is_disk }
-        _ = backlog.write_due(now, bytes => sink.write(bytes))
+        backlog.write_due(() => now, bytes => sink.write(bytes))
+        expect backlog.waiting.size <= 3
+      }
+      :give_way => {
+        backlog.give_way(() => now)
         expect backlog.waiting.size <= 3
       }
       :end_line(room) => {
@@ -82,7 +111,7 @@ test "each line is written whole and in order, or counted where it's missing" (s
   }
 
   sink = Sink { text: sink.text }
-  backlog.write_all(bytes => sink.write(bytes))
+  expect backlog.write_all(bytes => sink.write(bytes))
 
   var reached = 0
   for line in sink.text.utf8_lossy().lines() {

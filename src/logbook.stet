@@ -11,15 +11,14 @@ const time_for_all = 4s
 const time_for_last = 1s
 
 pub type Logbook {
-  stream: net.ConnId?,
-  shares_output: Bool,     // whether readings go to the same place, as to one terminal
-  was_full: Bool = false,  // whether the log ran out of room in its last turn
+  standard_error: net.ConnId?,
+  shares_output: Bool,  // whether readings go to the same place, as to one terminal
   backlog: Backlog = Backlog.new(),
 }
 
 pub fn open() -> Logbook {
   Logbook {
-    stream: if Exec.standard_stream(:error) is :ok(stream) { stream } else { none },
+    standard_error: if Exec.standard_stream(:error) is :ok(opened) { opened } else { none },
 
     // If there's no telling, a log that's elsewhere mustn't be waited for.
     shares_output: io.is_same_file("/dev/stdout", "/dev/stderr") catch _ { false },
@@ -28,33 +27,29 @@ pub fn open() -> Logbook {
 
 pub fn Logbook.add(edit self, take line: Line) { @backlog.add(line) }
 
-// Logs a line now, unless it has to wait behind others.
+// Logs a line now, unless it has to wait behind others. A note is usually about the datagram in
+// hand, and more may be waiting behind that one.
 pub fn Logbook.note(edit self, line: LogLine) {
   @backlog.add(:note(line.unquoted()))
-  @write_due(is_caught_up: false)
+  @take_turn(datagrams_may_be_waiting: true)
 }
 
-// `is_caught_up` says that no datagram is waiting.
-pub fn Logbook.write_due(edit self, is_caught_up: Bool) {
-  // What little room a shared output has goes to readings first.
-  gives_way = @shares_output and @was_full and not is_caught_up
-  stream = @stream
-  has_ended_batch = @backlog.write_due(Clock.monotonic(), bytes => if gives_way {
-    :took(0)
+// Writes what's due. But if a shared output has run out of room, readings get what there is first.
+pub fn Logbook.take_turn(edit self, datagrams_may_be_waiting: Bool) {
+  if @shares_output and @backlog.is_held_up and datagrams_may_be_waiting {
+    @backlog.give_way(() => Clock.monotonic())
   } else {
-    write_some(stream, bytes)
-  })
-
-  @was_full = @backlog.is_held_up
-  if has_ended_batch { @backlog.begin_pause(Clock.monotonic()) }
+    standard_error = @standard_error
+    @backlog.write_due(() => Clock.monotonic(), bytes => write_some(standard_error, bytes))
+  }
 }
 
 pub fn Logbook.next_write(self) -> MonotonicTime? { @backlog.next_write(Clock.monotonic()) }
 
 // A reading mustn't land in the middle of a line. Waiting for that line is waiting for the output.
 pub fn Logbook.make_way_for_readings(edit self) {
-  stream = @stream
-  while @shares_output and not @backlog.end_line(bytes => write_some(stream, bytes)) {
+  standard_error = @standard_error
+  while @shares_output and not @backlog.end_line(bytes => write_some(standard_error, bytes)) {
     if tasks.sleep(retry_interval) is not :woke { return }
   }
 }
@@ -70,19 +65,18 @@ pub fn Logbook.finish(edit self) {
 
 fn Logbook.write_for(edit self, time: Duration) {
   deadline = Clock.monotonic() + time
-  stream = @stream
+  standard_error = @standard_error
 
   // No datagram needs a turn any more, so there are no pauses. A log that has room gets every line.
-  loop {
-    @backlog.write_all(bytes => write_some(stream, bytes))
-    if not @backlog.is_held_up or Clock.monotonic() >= deadline { return }
+  while not @backlog.write_all(bytes => write_some(standard_error, bytes))
+      and Clock.monotonic() < deadline {
     _ = tasks.sleep(retry_interval)
   }
 }
 
-fn write_some(stream: net.ConnId?, bytes: [u8]) -> Outcome {
+fn write_some(standard_error: net.ConnId?, bytes: [u8]) -> Outcome {
   // A simulated machine has no standard error to open, only the library's log.
-  opened = stream else {
+  opened = standard_error else {
     Log.line(system.unquoted_line(bytes.utf8_lossy().trim_end()))
     return :took(bytes.size)
   }

@@ -102,6 +102,6 @@ fn Loop.keep_up(edit self, now: MonotonicTime) -> MonotonicTime {
     @next_sweep = now + sweep_interval
   }
 
-  @collector.logbook.write_due(@arrivals.is_caught_up)
+  @collector.logbook.take_turn(datagrams_may_be_waiting: not @arrivals.is_caught_up)
   min(@next_sweep, @collector.logbook.next_write() else @next_sweep)
 }
