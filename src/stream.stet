@@ -28,7 +28,8 @@ pub fn Stream.add_readings(
   silent_after: Duration,
   now: MonotonicTime,
 ) -> List<Kind> {
-  var found = @notice_silence(silent_after, now)
+  var found = List<Kind>()
+  if @falls_silent(silent_after, now) { found.push(:silent) }
   if @is_silent { found.push(:resumed) }
   @is_silent = false
   @written_at = now
@@ -36,11 +37,11 @@ pub fn Stream.add_readings(
   found
 }
 
-// Finds each silence just once.
-pub fn Stream.notice_silence(edit self, silent_after: Duration, now: MonotonicTime) -> List<Kind> {
-  if @is_silent or now - @written_at < silent_after { return [] }
+// Returns true just once in each silence.
+pub fn Stream.falls_silent(edit self, silent_after: Duration, now: MonotonicTime) -> Bool {
+  if @is_silent or now - @written_at < silent_after { return false }
   @is_silent = true
-  [:silent]
+  true
 }
 
 // Takes in the numbers of a message that wrote `count` readings.

@@ -122,8 +122,8 @@ pub fn Streams.sweep(
   var events = List<Event>()
   for id, edit entry in @entries {
     var found = entry.stream.close_due(window, read_up_to)
-    found.append(entry.stream.notice_silence(@silent_after, now))
-    events.append(events_of(id, found))
+    if entry.stream.falls_silent(@silent_after, now) { found.push(:silent) }
+    if not found.is_empty() { events.append(events_of(id, found)) }
   }
 
   events
