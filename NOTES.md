@@ -15,7 +15,7 @@
 
 ## Other rules
 - An overrun drops all of its message's records, even those in other sets, as RFC 7011 (9.1) says. But the message's templates still take over.
-- Bytes at the end of a data set that are fewer than the smallest record are padding, and the set is counted if they aren't zeros. Zero padding as long as a record, which the RFC forbids, becomes a reading of 0.
+- Bytes at the end of a data set that are fewer than the smallest record are padding, and the set is counted if they aren't zeros.
 - The current template is the one that arrived last, whatever its export time. A replacement in a malformed message counts as lost.
 - Except for the window, a datagram is timed from when it's read, and not from when it arrived. So after the output's reader stalls, its `received` is late, data that arrived in time may find its template expired, a template that waited lasts longer, and a stream may be logged as silent.
 - Sixteen addresses, which may be forged, can fill the room for templates, and four the room for streams or for recent datagrams.
@@ -25,7 +25,6 @@
 - Two layouts differ if their fields' enterprises, ids, lengths or order do, leaving out fields of length 0. Options templates count as one more layout. A replacement counts even if it had no room, or the old template had expired. If a message announces an id twice, only its last layout counts.
 - A repeated template message whose layout was replaced is a copy even if other bytes have since brought that layout back.
 - An options template isn't used, but it ends any template with the same id. Its data counts as having no template.
-- Templates may take 256 MiB in all, and 16 MiB for one sending address, at 512 bytes each and 32 for each field. That's about 25,000 small ones for an address. Expired ones give up their room within a minute.
 - A template with no room decodes only the rest of its own message, and still ends the one that it replaces.
 - A datagram holds exactly one message. A malformed one belongs to no stream. One with an overrun is well-formed, so it can be a stream's first.
 - A template's age, the window and `--silent-after` run on the steady clock. The last two start when a message's readings have been written. The window has passed for a datagram if that much time had when it reached the machine, and a copy doesn't start it again.
@@ -42,7 +41,7 @@
 - Zero bytes at the end of a string are removed.
 - Scaling is exact in decimal, for a factor of up to 15 significant digits. A longer one is rounded to the nearest 64-bit float. A float that a logger sent is taken as the shortest decimal that stands for it.
 - A time in microseconds or nanoseconds is taken to be within 68 years of the message's export time, so it carries on past 2036.
-- In the fields file, each name and each enterprise and id appears once, a name has no `/` or `#`, and a scale isn't 0. Extra columns are ignored, but no two columns may have the same name. It's only read at startup.
+- In the fields file, each name and each enterprise and id appears once, a name has no `/` or `#`, and a scale isn't 0. No two columns may have the same name. It's only read at startup.
 - If the output's reader is slow, the collector waits for it, and datagrams that overflow the system's buffer count as `lost`. Nothing is logged during that wait.
 - A shutdown finishes the message in hand, and drops those still waiting, which no total counts. If the reader doesn't take that message within about 7 seconds, the last line may be cut short, and the exit code is 1.
 - If the log shares its pipe or terminal with the readings and finds it full, its lines wait until no datagram is waiting.
