@@ -88,6 +88,8 @@ fn decode_data(store: Store, scope: Scope, items: [Item], now: MonotonicTime) ->
   for done, item in items {
     invariant every id: TemplateId { announced.get(id) == last_announced(items[..done], id) }
     invariant every at in 0..done { not overruns_at(store, scope, items, at, now) }
+
+    // The sets so far are those of a message that ended here.
     invariant data_sets.map(set => set.parts()) == expected_sets(store, scope, items[..done], now)
 
     match item {
